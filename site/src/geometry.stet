@@ -9,6 +9,7 @@ pub fn Point.moved(self, east: Int, south: Int) -> Point { Point { x: @x + east,
 // The point that's `part` out of `whole` of the way to another.
 pub fn Point.toward(self, other: Point, part: Int, whole: Int) -> Point {
   require whole > 0
+  claim if part == whole { result == other }
 
   @moved((other.x - @x) * part / whole, (other.y - @y) * part / whole)
 }

@@ -36,12 +36,22 @@ pub fn Direction.across(self, from: Point, to: Point) -> Int {
   (to.y - from.y) * @x - (to.x - from.x) * @y
 }
 
+// The rule itself, in arithmetic that can't overflow.
+pub spec fn is_unlucky(taboo: Taboo, from: Point, to: Point) -> Bool {
+  (east, south) = (to.x - from.x, to.y - from.y)
+  along = east * taboo.direction.x + south * taboo.direction.y
+  across = south * taboo.direction.x - east * taboo.direction.y
+  along > 0 and -along * taboo.breadth.spread <= across * 1000 <= along * taboo.breadth.spread
+}
+
 pub fn Taboo.forbids(self, from: Point, to: Point) -> Bool {
+  claim result == is_unlucky(self, from, to)
+
   along = @direction.along(from, to)
   along > 0 and @direction.across(from, to).abs() * 1000 <= along * @breadth.spread
 }
 
-// The journey's claims all rest on `forbids`, so this holds it to what the compass points mean.
+// The journey's claims all rest on `is_unlucky`, so this holds it to what the compass points mean.
 pub proof fn the_named_direction_is_forbidden(taboo: Taboo, from: Point, to: Point) {
   spec east = to.x - from.x
   spec south = to.y - from.y
@@ -57,10 +67,10 @@ pub proof fn the_named_direction_is_forbidden(taboo: Taboo, from: Point, to: Poi
     :northwest => east < 0 and south == east
   }
 
-  claim taboo.forbids(from, to) and not taboo.forbids(to, from)
+  claim is_unlucky(taboo, from, to) and not is_unlucky(taboo, to, from)
 }
 
 pub proof fn widening_forgives_nothing(narrow: Taboo, wide: Taboo, from: Point, to: Point) {
   require narrow.direction == wide.direction and narrow.breadth.degrees <= wide.breadth.degrees
-  claim if narrow.forbids(from, to) { wide.forbids(from, to) }
+  claim if is_unlucky(narrow, from, to) { is_unlucky(wide, from, to) }
 }

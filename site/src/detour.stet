@@ -1,0 +1,112 @@
+// How he gets along one stroke. If it points an unlucky way, he heads off at an angle, stays the
+// night, and comes back to it from there. The court called this katatagae.
+import ./course { Side, Stroke, is_near }
+import ./geometry { Point }
+import ./taboo { Taboo, is_unlucky }
+
+// No house is further than this from its stroke, which is a quarter of a letter's height.
+pub const reach = 250
+
+// Positions are whole numbers, so one that's on a slanting stroke may miss it by this much.
+pub const rounding = 2
+
+// A smaller elbow might satisfy the diviner, but nobody else would notice it.
+const least_elbow = 150
+
+// One straight walk, made for the sake of `stroke`.
+pub data Leg { from: Point, to: Point, ends_at_house: Bool, stroke: Stroke }
+
+// A leg goes in a lucky direction, and ends either on its stroke or at a house that's near it.
+pub spec fn is_proper(taboo: Taboo, leg: Leg) -> Bool {
+  not is_unlucky(taboo, leg.from, leg.to)
+    and is_near(leg.stroke, if leg.ends_at_house { reach } else { rounding }, leg.to)
+}
+
+// The next leg starts where this one ends. From a house, it goes straight back to the same stroke.
+pub spec fn leads_to(leg: Leg, next: Leg) -> Bool {
+  next.from == leg.to
+    and (not leg.ends_at_house or (next.stroke == leg.stroke and not next.ends_at_house))
+}
+
+// These legs are a proper way along the stroke, from its start as far as `end`.
+pub spec fn follows(taboo: Taboo, legs: [Leg], stroke: Stroke, end: Point) -> Bool {
+  legs.size > 0
+    and legs[0].from == stroke.from
+    and legs[legs.size - 1].to == end
+    and not legs[legs.size - 1].ends_at_house
+    and (every leg in legs { leg.stroke == stroke and is_proper(taboo, leg) })
+    and (every i in 1..legs.size { leads_to(legs[i - 1], legs[i]) })
+}
+
+// Under a wide taboo, one detour would stray too far, so he makes as many small ones as it takes.
+pub fn walk(taboo: Taboo, stroke: Stroke) -> List<Leg> {
+  claim follows(taboo, result, stroke, stroke.to)
+  claim result[0].ends_at_house == is_unlucky(taboo, stroke.from, stroke.to)
+  claim if not is_unlucky(taboo, stroke.from, stroke.to) { result.size == 1 }
+
+  if not taboo.forbids(stroke.from, stroke.to) {
+    return [Leg { from: stroke.from, to: stroke.to, ends_at_house: false, stroke }]
+  }
+
+  var nights = 1
+  loop {
+    if zigzag(taboo, stroke, nights) is some(legs) { return legs }
+    nights += 1
+  }
+}
+
+// Walks a stroke in equal detours, or gives none if they'd stray too far.
+fn zigzag(taboo: Taboo, stroke: Stroke, nights: Int) -> List<Leg>? {
+  require nights > 0
+  claim if result is some(legs) {
+    follows(taboo, legs, stroke, stroke.to) and legs[0].ends_at_house
+  }
+
+  var legs = List<Leg>(), from = stroke.from
+  for night in 0..nights {
+    invariant if night == 0 { legs.is_empty() and from == stroke.from }
+    invariant if night > 0 { follows(taboo, legs, stroke, from) and legs[0].ends_at_house }
+    invariant if night == nights { from == stroke.to }
+
+    to = stroke.from.toward(stroke.to, night + 1, nights)
+    house = find_house(taboo, from, to, stroke.side)
+    if not (stroke.passes_within(reach, house) and stroke.passes_within(rounding, to)) {
+      return none
+    }
+
+    legs.push(Leg { from, to: house, ends_at_house: true, stroke })
+    legs.push(Leg { from: house, to, ends_at_house: false, stroke })
+    from = to
+  }
+
+  legs
+}
+
+// Takes a point on the way, and pushes it square across the unlucky direction until the walk there
+// and the walk back have both left the wedge.
+fn find_house(taboo: Taboo, from: Point, to: Point, side: Side) -> Point {
+  claim not is_unlucky(taboo, from, result) and not is_unlucky(taboo, result, to)
+
+  direction = taboo.direction
+  turn = turning_point(taboo, from, to, side)
+  needed =
+    max(push_to_clear(taboo, from, turn, side.sign), push_to_clear(taboo, turn, to, -side.sign))
+  push = side.sign * max(needed, min(least_elbow, from.distance_to(to) / 3))
+  turn.moved(-direction.y * push, direction.x * push)
+}
+
+// How many steps to one side the end of a move has to go, to be past that edge of the wedge.
+fn push_to_clear(taboo: Taboo, from: Point, to: Point, sign: Int) -> Int {
+  direction = taboo.direction
+  edge = (direction.along(from, to) * taboo.breadth.spread).floor_div(1000)
+  shortfall = edge - sign * direction.across(from, to)
+  (if direction.x == 0 or direction.y == 0 { shortfall } else { shortfall.floor_div(2) }) + 1
+}
+
+// The detour is smallest if its longer leg runs along whichever edge of the wedge the move is
+// already nearer to. The turn is kept from the very ends, where it wouldn't look like an elbow.
+fn turning_point(taboo: Taboo, from: Point, to: Point, side: Side) -> Point {
+  edge = max(1, taboo.direction.along(from, to) * taboo.breadth.spread / 1000)
+  percent = 50 + 50 * side.sign * taboo.direction.across(from, to) / edge
+  from.toward(to, percent.clamp(25, 75), 100)
+}
