@@ -1,0 +1,61 @@
+// The way that he really goes, from the first step to the last.
+import ./course { Course }
+import ./detour { Leg, is_proper, leads_to }
+import ./geometry { Point }
+import ./taboo { Taboo, is_unlucky }
+
+// Only `plan` can make a Journey, and the poster is drawn from nothing else.
+pub type Journey { pub readonly taboo: Taboo, pub readonly legs: List<Leg> }
+  // He never moves in an unlucky direction, or strays far from the stroke that he's on.
+  claim every leg in @legs { is_proper(@taboo, leg) }
+  // He never jumps, and after each night he rejoins his stroke.
+  claim every i in 1..@legs.size { leads_to(@legs[i - 1], @legs[i]) }
+  claim if @legs.size > 0 { not @legs[@legs.size - 1].ends_at_house }
+  // He imposes on nobody without cause.
+  claim every leg in @legs {
+    if leg.ends_at_house { is_unlucky(@taboo, leg.stroke.from, leg.stroke.to) }
+  }
+
+pub fn plan(taboo: Taboo, course: Course) -> Journey {
+  claim result.taboo == taboo
+
+  // No stroke is given up, however inconvenient it is, and none is added.
+  claim every stroke in course.strokes {
+    any leg in result.legs { leg.stroke == stroke and leg.to == stroke.to }
+  }
+
+  claim every leg in result.legs { course.strokes.has(leg.stroke) }
+
+  var legs = List<Leg>()
+  for at, stroke in course.strokes {
+    invariant every leg in legs { is_proper(taboo, leg) and course.strokes.has(leg.stroke) }
+    invariant every leg in legs {
+      if leg.ends_at_house { is_unlucky(taboo, leg.stroke.from, leg.stroke.to) }
+    }
+
+    invariant every i in 1..legs.size { leads_to(legs[i - 1], legs[i]) }
+    invariant (at == 0) == legs.is_empty()
+    invariant if legs.last() is some(last) {
+      last.to == course.strokes[at - 1].to and not last.ends_at_house
+    }
+
+    invariant every done in course.strokes[..at] {
+      any leg in legs { leg.stroke == done and leg.to == done.to }
+    }
+
+    legs.append(detour.walk(taboo, stroke))
+  }
+
+  Journey { taboo, legs }
+}
+
+pub fn Journey.nights(self) -> Size {
+  claim result == @legs.count(leg => leg.ends_at_house)
+
+  @houses().size
+}
+
+// Where he sleeps, in order.
+pub fn Journey.houses(self) -> List<Point> {
+  @legs.filter(leg => leg.ends_at_house).map(leg => leg.to)
+}
