@@ -1,0 +1,34 @@
+// A child's alphabet, in straight strokes. He walks the capitals, and the captions use all of it.
+import ./geometry { Point }
+
+// A run is the corners that the crayon visits between being put down and being lifted.
+pub data Glyph { runs: List<List<Point>>, width: Int }
+
+pub const letter_height = 1000
+
+const source: Str = embed "alphabet.txt"
+const glyphs: Map<Char, Glyph> = read_glyphs(source)
+
+pub fn glyph_for(character: Char) -> read Glyph? { glyphs.get(character) }
+
+fn read_glyphs(text: Str) -> Map<Char, Glyph> {
+  var found = Map<Char, Glyph>()
+  for line in text.lines() {
+    if line.is_blank() or line.starts_with("//") { continue }
+    runs = line[2..].split('|').list().map(run => run.words().list().map(read_corner))
+    width = runs.flat_map(run => run.map(corner => corner.x)).max() else panic("a glyph is empty")
+    found[Char(line[0])] = Glyph { runs, width }
+  }
+
+  found
+}
+
+fn read_corner(text: Str) -> Point {
+  (x, some(y)) = text.cut(',') else panic("a corner has no comma")
+  Point { x: read_tenths(x), y: read_tenths(y) }
+}
+
+fn read_tenths(text: Str) -> Int {
+  tenths = text.to_float() else panic("a corner isn't made of numbers")
+  (tenths * F64(letter_height / 10)).round().to_int() else panic("a corner is out of range")
+}
