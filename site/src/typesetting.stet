@@ -1,0 +1,124 @@
+// Sets words in centered lines, and lays one unbroken course through all their strokes.
+import random
+import ./alphabet { Glyph, letter_height }
+import ./course { Course }
+import ./geometry { Point }
+
+// The gaps are wide, since there may be houses in them.
+const letter_gap = 520
+const space_width = 200
+const line_gap = 760
+
+// He starts and ends this far from the words, so that he doesn't stand in front of them.
+const margin = 600
+
+// A word that's longer than this is broken across lines.
+const longest_word = 16
+
+// The words are as large as they can be in a space that's this many times as wide as it's high.
+const ideal_shape = 2
+
+// `letters` leaves out the spaces. The words run from -width / 2 to width / 2, and from 0 down to
+// `height`.
+pub data Layout { course: Course, letters: List<Char>, width: Int, height: Int }
+
+// A character, and where its top left corner goes.
+type Placed { character: Char, corner: Point }
+
+pub fn lay_out(words: [Text]) -> Layout {
+  lines = best_lines(words)
+  placed = place(lines)
+  letters = placed.map(it => it.character)
+  Layout { course: course_through(placed), letters, width: widest(lines), height: height_of(lines) }
+}
+
+fn glyph_of(character: Char) -> read Glyph {
+  alphabet.glyph_for(character) else panic("a message has only characters that he can draw")
+}
+
+fn advance_of(character: Char) -> Int {
+  letter_gap + if character == ' ' { space_width } else { glyph_of(character).width }
+}
+
+fn width_of(line: Str) -> Int { line.chars.list().sum(advance_of) - letter_gap }
+fn widest(lines: [Text]) -> Int { lines.map(line => width_of(line)).max() else 0 }
+fn height_of(lines: [Text]) -> Int { max(0, lines.size * (letter_height + line_gap) - line_gap) }
+
+fn best_lines(words: [Text]) -> List<Text> {
+  pieces = words.flat_map(word => word.bytes.chunks(longest_word).map(it => it.utf8_lossy()))
+  choices = List.filled_by(24, extra => wrap(pieces, (4 + extra) * letter_height))
+  choices.min_by(lines => max(widest(lines), ideal_shape * height_of(lines))) else []
+}
+
+fn wrap(words: [Text], most_width: Int) -> List<Text> {
+  var lines = List<Text>()
+  for word in words {
+    if lines.last() is some(line) and width_of("{line} {word}") <= most_width {
+      lines[lines.size - 1] += " {word}"
+    } else {
+      lines.push(word)
+    }
+  }
+
+  lines
+}
+
+fn place(lines: [Text]) -> List<Placed> {
+  var placed = List<Placed>()
+  for row, line in lines {
+    var corner = Point { x: -width_of(line) / 2, y: row * (letter_height + line_gap) }
+    for character in line.chars {
+      if character != ' ' { placed.push(Placed { character, corner }) }
+      corner.x += advance_of(character)
+    }
+  }
+
+  placed
+}
+
+fn course_through(placed: [Placed]) -> Course {
+  (some(first), some(last)) =
+    (placed.first(), placed.last()) else return Course(Point { x: 0, y: 0 })
+
+  var course = Course(first.corner.moved(-margin, letter_height))
+  for index, letter in placed {
+    if index > 0 and placed[index - 1].corner.y != letter.corner.y {
+      return_carriage(edit course, placed[index - 1], letter, index)
+    }
+
+    for run in glyph_of(letter.character).runs {
+      for step, corner in run {
+        course.go_to(letter.by_hand(corner, index), step > 0, index, letter.middle())
+      }
+    }
+  }
+
+  finish = Point { x: last.right() + margin, y: last.corner.y + letter_height }
+  course.go_to(finish, false, placed.size - 1, last.middle())
+  course
+}
+
+// Takes the lane between two lines, so that no house on the way is built in the middle of a word.
+fn return_carriage(edit course: Course, from: Placed, to: Placed, index: Size) {
+  lane = to.corner.y - line_gap * 2 / 3
+  course.go_to(Point { x: from.right() + letter_gap, y: lane }, false, index, from.middle())
+  course.go_to(Point { x: to.corner.x - letter_gap, y: lane }, false, index, from.middle())
+}
+
+fn Placed.right(self) -> Int { @corner.x + glyph_of(@character).width }
+
+fn Placed.middle(self) -> Point {
+  @corner.moved(glyph_of(@character).width / 2, letter_height / 2)
+}
+
+// Where a corner of the glyph lands, once the letter is a little tilted and off its line. All the
+// unsteadiness is put in here, before the journey is planned, since any that was added to the
+// drawing afterward might point an unlucky way.
+fn Placed.by_hand(self, corner: Point, seed: Int) -> Point {
+  var hand = random.new(seed)
+  (tilt, drop) = (hand.between(-50, 50), hand.between(-35, 35))
+  @corner.moved(
+    corner.x - tilt * (corner.y - letter_height / 2) / 1000,
+    corner.y + tilt * corner.x / 1000 + drop,
+  )
+}
