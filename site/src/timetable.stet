@@ -1,0 +1,60 @@
+// When he walks each leg and sleeps in each house. Times are in milliseconds from the start.
+import ./detour { Leg }
+import ./journey { Journey }
+
+// A span includes its start, and not its end.
+pub data Span { from: Int, until: Int }
+
+pub fn Span.has(self, time: Int) -> Bool { @from <= time < @until }
+
+// The night is empty unless the leg ends at a house.
+pub data TimedLeg { leg: Leg, walk: Span, night: Span }
+
+const opening = 600
+const units_a_second = 2400
+
+// He dawdles over an easy letter, so that there's time to read the caption about the last one.
+const least_letter_time = 3000
+
+pub fn schedule(journey: Journey) -> List<TimedLeg> {
+  claim result.map(it => it.leg) == journey.legs
+
+  night_time = night_time_for(journey.nights())
+  speeds = letter_speeds(journey.legs, night_time)
+  var timed = List<TimedLeg>(), now = opening
+  for at, leg in journey.legs {
+    invariant timed.map(it => it.leg) == journey.legs[..at]
+
+    speed = speeds.get(leg.stroke.letter) else panic("every letter has a speed")
+    arrival = now + 1 + leg.from.distance_to(leg.to) * 1000 / speed
+    morning = arrival + if leg.ends_at_house { night_time } else { 0 }
+    timed.push(TimedLeg {
+      leg,
+      walk: Span { from: now, until: arrival },
+      night: Span { from: arrival, until: morning },
+    })
+
+    now = morning
+  }
+
+  timed
+}
+
+// Nights pass more quickly when there are many, but never so quickly that they'd flicker.
+fn night_time_for(nights: Size) -> Int { (30_000 / max(1, nights)).clamp(400, 1200) }
+
+fn letter_speeds(legs: [Leg], night_time: Int) -> Map<Int, Int> {
+  var distances = Map<Int, Int>(), nights = Map<Int, Int>()
+  for leg in legs {
+    distances.get_or_insert(leg.stroke.letter, 0) += leg.from.distance_to(leg.to)
+    if leg.ends_at_house { nights.get_or_insert(leg.stroke.letter, 0) += 1 }
+  }
+
+  var speeds = Map<Int, Int>()
+  for letter, distance in distances {
+    time_to_fill = max(1, least_letter_time - (nights.get(letter) else 0) * night_time)
+    speeds[letter] = (distance * 1000 / time_to_fill).clamp(1, units_a_second)
+  }
+
+  speeds
+}
