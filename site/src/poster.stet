@@ -1,0 +1,37 @@
+// Puts the whole poster together.
+import ./crayons
+import ./scene { Shape, placed }
+import ./trail
+import ./trip { Trip }
+
+pub const width = 1200
+pub const height = 900
+
+// The part of the poster that the words have to fit.
+const field_top = 190.0
+const field_width = 1130.0
+const field_height = 520.0
+
+// He needs this much room beside the words, in the ground's units.
+const elbow_room = 2300
+
+const largest_scale = 0.17
+
+pub fn compose(trip: Trip) -> List<Shape> {
+  [sheet(crayons.paper), field(trip), sheet("url(#tooth)")]
+}
+
+fn sheet(fill: Literal) -> Shape {
+  crayons.colored("M0 0H{width}V{height}H0Z", fill, edge: "none")
+}
+
+fn field(trip: Trip) -> Shape {
+  (across, down) = (F64(trip.layout.width + elbow_room), F64(max(1, trip.layout.height)))
+  scale = min(largest_scale, min(field_width / across, field_height / down))
+  var shapes: List<Shape> = [
+    trail.pencil_guide(trip.layout.course),
+    trail.footprints(trip.timetable),
+  ]
+  shapes += trail.wax(trip.timetable)
+  placed(F64(width) / 2.0, field_top + (field_height - down * scale) / 2.0, shapes, scale: scale)
+}

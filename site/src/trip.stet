@@ -1,0 +1,23 @@
+// All that follows from some words and a taboo.
+import ./journey { Journey }
+import ./taboo { Taboo }
+import ./timetable { TimedLeg }
+import ./typesetting { Layout }
+
+pub type Trip {
+  pub readonly layout: Layout,
+  pub readonly journey: Journey,
+  pub readonly timetable: List<TimedLeg>,
+}
+  claim @timetable.map(it => it.leg) == @journey.legs
+
+pub fn Trip.new(words: [Text], taboo: Taboo) -> Trip {
+  claim result.journey.taboo == taboo
+
+  layout = typesetting.lay_out(words)
+  planned = journey.plan(taboo, layout.course)
+  Trip { layout, timetable: timetable.schedule(planned), journey: planned }
+}
+
+// When he takes his last step.
+pub fn Trip.end(self) -> Int { @timetable.last()?.walk.until else 0 }
