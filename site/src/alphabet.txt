@@ -1,11 +1,12 @@
 // Each line has a character, and then the corners that the crayon visits, as x,y in tenths of a
 // capital's height. The crayon is lifted at each bar. Where a stem meets a crossbar it has a corner,
-// so that a detour comes back there and the letter holds together.
+// so that a detour comes back there and the letter holds together. B and D overhang their stems,
+// since with an elbow they would otherwise pass for 8 and O.
 
 A 0,10 3,0 6,10 | 6.2,7 0,7
-B 0,0 0,5 0,10 4,10 6,7.5 3.5,5 5.5,2.3 3.5,0 0,0 | 0,5 3.5,5
+B 1.6,0 1.6,5 1.6,10 | 0,10 5.5,10 7.4,7.5 5,5 6.9,2.3 5,0 0,0 | 1.6,5 5,5
 C 6,1.5 4.5,0 2,0 0,2.5 0,7.5 2,10 4.5,10 6,8.5
-D 0,0 0,10 3.5,10 6,7.5 6,2.5 3.5,0 0,0
+D 1.6,0 1.6,5 1.6,10 | 0,10 4.8,10 7.4,7.2 7.4,2.8 4.8,0 0,0
 E 5.5,0 0,0 0,5 0,10 5.5,10 | 0,5 4.5,5
 F 5.5,0 0,0 0,5 0,10 | 0,5 4.5,5
 G 6,1.5 4.5,0 2,0 0,2.5 0,7.5 2,10 6,10 6.3,6 3.2,6
@@ -15,7 +16,7 @@ J 1.5,0 5,0 5,8 3,10 1.5,10 0,8
 K 0,0 0,5 0,10 | 5.5,0 0,5 5.8,10
 L 0,0 0,10 5.5,10
 M 0,10 0,0 4,5.5 8,0 8,10
-N 0,10 0,0 6.5,10 6.5,0
+N 0,0 0,10 | 0,0 6.5,10 6.5,0
 O 4.5,0 2,0 0,2.5 0,7.5 2,10 4.5,10 6.5,7.5 6.5,2.5 4.5,0
 P 0,0 0,5.5 0,10 | 0,5.5 4,5.5 6,2.7 4,0 0,0
 Q 4.5,0 2,0 0,2.5 0,7.5 2,10 4.5,10 6.5,7.5 6.5,2.5 4.5,0 | 3.5,7 7.3,11
