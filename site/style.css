@@ -2,4 +2,40 @@
 
 @palette { color: #b8322a; gray: warm }
 
+:root {
+  --font-sans: "Iowan Old Style", "Palatino Linotype", Palatino, Georgia, serif;
+  --font-heading: var(--font-sans);
+  --font-size: 1rem;
+  --radius: 6px;
+  --paper: #fdf7e7;
+  --faded-ink: #62554a;
+}
+
+body { background: #eadfc8 }
+main { max-width: 100rem; margin: 0 auto; padding: 1.25rem 1.5rem 3rem }
 svg { stroke-linecap: round; stroke-linejoin: round }
+
+.hint { color: var(--faded-ink); font-size: 0.9rem; line-height: 1.3; overflow-wrap: anywhere }
+
+/* The poster is as large as it can be while it and its controls fit in the window. */
+.desk {
+  display: grid;
+  grid-template:
+    "title    easel" auto
+    "controls easel" 1fr / 20rem minmax(0, max(40rem, (100dvh - 6rem) * 4 / 3));
+  justify-content: center;
+  gap: 1rem 2rem;
+}
+
+.desk > header { grid-area: title; display: grid; gap: 0.5rem; line-height: 1.35 }
+.easel { grid-area: easel }
+.controls { grid-area: controls; display: grid; gap: 1rem; align-content: start }
+.controls :is(label, legend) { font-size: 1rem; font-weight: 700 }
+
+.words { display: grid; gap: 0.3rem }
+.words input { background: var(--paper); font-size: 1.1rem; letter-spacing: 0.04em }
+
+@media (max-width: 56rem) {
+  main { padding: 1rem 0.75rem 2rem }
+  .desk { grid-template: "title" "easel" "controls" / minmax(0, 1fr) }
+}

@@ -1,32 +1,21 @@
 // A crayon courtier walks your words, and goes round by a cottage whenever that would be unlucky.
-import ./crayons
-import ./poster
-import ./stage { Shapes }
-import ./studio
+import ./easel { Easel }
+import ./words_field { WordsField }
 
 view Page() {
-  <main>
-    <h1>"The Courtier Cannot Go South"</h1>
-    <label>"Your words" <input value={studio.typed} on.input={studio.write(value)}/></label>
-    <Poster/>
+  <main class="light">
+    <div class="desk">
+      <header>
+        <h1>"The Courtier Cannot Go South"</h1>
+        <p>
+          "He will gladly walk your words. But if a stroke points the unlucky way, he must go off "
+          "at an angle, and stay the night at someone’s house."
+        </p>
+      </header>
+      <Easel/>
+      <div class="controls">
+        <WordsField/>
+      </div>
+    </div>
   </main>
-}
-
-view Poster() {
-  <svg
-    class="poster"
-    viewBox="0 0 {poster.width} {poster.height}"
-    role="img"
-    aria-label={studio.message.text()}
-  >
-    <pattern
-      id="tooth"
-      width={crayons.tooth_size}
-      height={crayons.tooth_size}
-      patternUnits="userSpaceOnUse"
-    >
-      <Shapes shapes={crayons.tooth}/>
-    </pattern>
-    <Shapes shapes={studio.picture} now={studio.now}/>
-  </svg>
 }

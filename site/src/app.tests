@@ -1,18 +1,74 @@
-import test_tabs { css, open_tab, wait }
+import test_tabs { BrowserTab, css, open_blank_tab, wait }
+import ./reading { open_page }
 
 with test_tabs
 
-test "he sets out at once, and draws what's typed a leg at a time" {
-  tab = open_tab("/")
-  tab.set_frame_rate(4)
+// An L has three legs in wax: a stem with an elbow in it, and a foot.
+fn legs_in_wax(tab: BrowserTab) -> Int { tab.count(css(".poster .wax path")) }
+
+test "he sets out at once, and starts again when the words change" {
+  tab = open_page()
   expect tab.value("Your words") == "BACK IN FIVE MINUTES"
   wait(3s)
-  expect tab.count(css(".poster .wax path")) > 0
+  expect legs_in_wax(tab) > 0
 
   tab.type("Your words", "l")
-  expect tab.count(css(".poster .wax path")) == 0
+  expect legs_in_wax(tab) == 0
   wait(6s)
+  expect legs_in_wax(tab) == 3 and tab.is_disabled("Finish")
+}
 
-  // An L has a stem with an elbow in it, and a foot.
-  expect tab.count(css(".poster .wax path")) == 3
+test "he can be paused, and carries on from the same spot" {
+  tab = open_page()
+  wait(2s)
+  tab.click("Pause")
+  paused_at = tab.value("How far he has got").to_int() else panic("it's a number")
+  wait(2s)
+  expect paused_at > 1000 and tab.value("How far he has got") == "{paused_at}"
+
+  tab.click("Carry on")
+  wait(1s)
+  later = tab.value("How far he has got").to_int() else panic("it's a number")
+  expect paused_at < later <= paused_at + 1000
+}
+
+test "the journey can be finished, wound back and walked again" {
+  tab = open_page()
+  tab.type("Your words", "L")
+  tab.click("Finish")
+  expect legs_in_wax(tab) == 3
+
+  tab.type("How far he has got", "1500")
+  wait(2s)
+  expect legs_in_wax(tab) == 1 and tab.is_visible("Carry on")
+
+  tab.click("Finish")
+  tab.click("Walk it")
+  expect legs_in_wax(tab) == 0 and tab.is_visible("Pause")
+}
+
+test "someone who wants less motion gets the finished poster, until they ask for the walk" {
+  tab = open_blank_tab()
+  tab.set_reduced_motion(true)
+  tab.visit("/")
+  expect tab.is_disabled("Finish")
+  tab.type("Your words", "L")
+  expect legs_in_wax(tab) == 3
+  tab.click("Walk it")
+  expect tab.is_visible("Pause")
+}
+
+test "the field says what became of words that he can't walk" {
+  tab = open_page()
+  advice = css("#words-advice")
+  tab.type("Your words", "  ")
+  expect tab.texts(advice) == ["Type a few words, and he will set out."]
+  expect tab.is_disabled("Walk it") and legs_in_wax(tab) == 0
+
+  tab.type("Your words", "go 南")
+  expect tab.texts(advice) == ["He was never taught 南, so he leaves that out."]
+  tab.type("Your words", "L".repeat(49))
+  expect tab.texts(advice) == ["He stops after 48 letters."]
+  tab.click("Finish")
+  expect legs_in_wax(tab) == 3 * 48
 }

@@ -1,37 +1,52 @@
 // The page's state: what he's been asked to write, and how far he has got.
 import ./message { Message }
 import ./poster
+import ./scene
 import ./taboo { Taboo }
 import ./trip { Trip }
 
 pub var typed = "BACK IN FIVE MINUTES"
 pub var taboo = Taboo {}
 
-// The moment of the journey that's showing, in milliseconds.
-pub var now = 0
-pub var is_walking = true
+// How long he has been on his way, in milliseconds. It may be past the journey's end.
+var elapsed = if prefers_stillness() { scene.forever } else { 0 }
+var is_paused = false
 
 pub live message = Message(@typed)
 pub live trip = Trip(@message.words, @taboo)
 pub live picture = poster.compose(@trip)
+pub live now = min(@elapsed, @trip.end())
+pub live has_arrived = @elapsed >= @trip.end()
+pub live is_walking = not (@is_paused or @has_arrived)
+
+fn prefers_stillness() -> Bool { Window.matches_media("(prefers-reduced-motion: reduce)") }
 
 pub fn write(text: Str) {
   @typed = text
-  @now = 0
-  @is_walking = true
+  if prefers_stillness() { finish() } else { set_out() }
 }
+
+pub fn set_out(from: Int = 0) {
+  @elapsed = from
+  @is_paused = false
+}
+
+pub fn pause_at(time: Int) {
+  @elapsed = time
+  @is_paused = true
+}
+
+pub fn finish() { @elapsed = scene.forever }
 
 task walk {
   run while @is_walking
 
   var last_frame = await Window.next_frame()
-  while @now < @trip.end() {
+  loop {
     frame = await Window.next_frame()
 
     // A hidden tab gets no frames, so a long gap counts as a short one.
-    @now = min(@now + (frame.round() - last_frame.round()).to_int_clamped(0, 250), @trip.end())
+    @elapsed += (frame.round() - last_frame.round()).to_int_clamped(0, 250)
     last_frame = frame
   }
-
-  @is_walking = false
 }

@@ -1,0 +1,12 @@
+.easel { display: grid; gap: 0.9rem; align-content: start }
+
+.poster {
+  display: block;
+  width: 100%;
+  border-radius: 3px;
+  box-shadow: 0 1px 2px #0003, 0 10px 28px -8px #3a240a55;
+}
+
+.playback { display: flex; align-items: center; gap: 0.9rem }
+.playback input { flex: 1; min-width: 0 }
+.play { min-width: 7.5rem }

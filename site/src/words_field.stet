@@ -1,0 +1,39 @@
+// Where the words are typed.
+import ./message { Message }
+import ./studio
+
+pub view WordsField() {
+  <div class="words">
+    <label for="words">"Your words"</label>
+    <input
+      id="words"
+      aria-describedby="words-advice"
+      autocomplete="off"
+      autocapitalize="characters"
+      spellcheck="false"
+      value={studio.typed}
+      on.input={studio.write(value)}
+    />
+    <p id="words-advice" class="hint" role="status">{advice(studio.message)}</p>
+  </div>
+}
+
+fn advice(written: Message) -> Text {
+  var sentences = List<Text>()
+  if not written.unknown.is_empty() {
+    examples = written.unknown[..min(6, written.unknown.size)].join(" ")
+    others = if written.unknown.size > 6 { " and the rest" } else { "" }
+    sentences.push("He was never taught {examples}{others}, so he leaves that out.")
+  }
+
+  if written.is_cut_short {
+    sentences.push("He stops after {message.most_letters} letters.")
+  }
+
+  if written.words.is_empty() { sentences.push("Type a few words, and he will set out.") }
+  if sentences.is_empty() {
+    "Up to {message.most_letters} letters. He walks in capitals."
+  } else {
+    sentences.join(" ")
+  }
+}
