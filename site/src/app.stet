@@ -1,5 +1,6 @@
 // A crayon courtier walks your words, and goes round by a cottage whenever that would be unlucky.
 import ./easel { Easel }
+import ./taboo_picker { BreadthPicker, DirectionPicker }
 import ./words_field { WordsField }
 
 view Page() {
@@ -15,6 +16,8 @@ view Page() {
       <Easel/>
       <div class="controls">
         <WordsField/>
+        <DirectionPicker/>
+        <BreadthPicker/>
       </div>
     </div>
   </main>

@@ -72,3 +72,26 @@ test "the field says what became of words that he can't walk" {
   tab.click("Finish")
   expect legs_in_wax(tab) == 3 * 48
 }
+
+test "choosing a direction redraws the same words at once, and turns the compass and the month" {
+  tab = open_page()
+  tab.type("Your words", "L")
+  expect tab.is_checked("south")
+
+  tab.click("west")
+  expect tab.is_checked("west") and not tab.is_checked("south")
+  expect legs_in_wax(tab) == 2
+  expect tab.attribute(css(".dial .wedge"), "transform") == "rotate(270)"
+  expect tab.texts(css(".almanac"))
+    == ["It is the Month of the Late Reply, so he cannot go west. We made this calendar up."]
+}
+
+test "widening the taboo widens the wedge, and puts more elbows in a stem" {
+  tab = open_page()
+  tab.type("Your words", "L")
+  tab.type("Width of the taboo", "3")
+  expect tab.is_visible("devout, 105°")
+  expect tab.attribute(css(".dial .wedge path"), "d")
+    == "M0 0L-31.73 -24.35A40 40 0 0 1 31.73 -24.35Z"
+  expect legs_in_wax(tab) == 2 * 3 + 1
+}

@@ -26,6 +26,12 @@ pub fn write(text: Str) {
   if prefers_stillness() { finish() } else { set_out() }
 }
 
+// This shows the finished poster, so that one taboo's letters can be compared with another's.
+pub fn observe(chosen: Taboo) {
+  @taboo = chosen
+  finish()
+}
+
 pub fn set_out(from: Int = 0) {
   @elapsed = from
   @is_paused = false
