@@ -1,5 +1,6 @@
 // Puts the whole poster together.
 import ./crayons
+import ./lodgings
 import ./scene { Shape, placed }
 import ./trail
 import ./trip { Trip }
@@ -31,7 +32,10 @@ fn field(trip: Trip) -> Shape {
   var shapes: List<Shape> = [
     trail.pencil_guide(trip.layout.course),
     trail.footprints(trip.timetable),
+    lodgings.darkness(trip.timetable),
   ]
   shapes += trail.wax(trip.timetable)
+  shapes += lodgings.cottages(trip.timetable)
+  shapes.push(lodgings.moons(trip.timetable))
   placed(F64(width) / 2.0, field_top + (field_height - down * scale) / 2.0, shapes, scale: scale)
 }

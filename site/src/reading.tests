@@ -1,8 +1,25 @@
 // Helpers for the page tests, which open the page and read back what it has drawn.
-import test_tabs { BrowserTab, open_tab }
+import test_tabs { BrowserTab, css, open_tab }
+import unicode
 
 pub fn open_page(address: Str = "/") -> BrowserTab {
   tab = open_tab(address)
   tab.set_frame_rate(4)
   tab
+}
+
+// The numbers in an attribute such as "M1 2L3 4" or "translate(1 2)".
+pub fn numbers_in(text: Str) -> List<F64> {
+  pieces = unicode.split_where(text, it => it is not ('0'..='9' | '.' | '-'))
+  pieces.filter_map(it => it.to_float())
+}
+
+pub fn numbers_at(tab: BrowserTab, selector: Str, attribute: Str) -> List<F64> {
+  numbers_in(tab.attribute(css(selector), attribute) else panic("the attribute is missing"))
+}
+
+pub fn show_moment(tab: BrowserTab, time: Int) { tab.type("How far he has got", "{time}") }
+
+pub fn duration(tab: BrowserTab) -> Int {
+  tab.attribute("How far he has got", "max")?.to_int() else panic("the slider has no end")
 }
