@@ -1,6 +1,7 @@
 // These read the poster back from the page, and hold it to the brief's rules.
 import test_tabs { css }
-import ./reading { duration, numbers_at, open_page, show_moment }
+import ./reading { degrees_off, duration, numbers_at, open_page, show_moment }
+import ./taboo { Breadth, Direction }
 
 with test_tabs
 
@@ -17,4 +18,42 @@ test "a cottage appears on the elbow, a moon goes over it, and the cottage stays
   expect story == [(0, 0), (1, 1), (1, 0)]
   elbow = numbers_at(tab, ".poster .wax path:first-child", "d")
   expect numbers_at(tab, ".poster .house", "transform")[..2] == elbow[2..]
+}
+
+test "no wax and no footprints go an unlucky way, within a letter, between two or between lines" {
+  (point, breadth) = (each(0..8), each(0, 2, 4))
+  tab = open_page()
+  tab.type("Your words", "SOFT OAK")
+  tab.click(Direction.all[point].name)
+  tab.type("Width of the taboo", "{breadth}")
+
+  for layer in [".poster .wax", ".poster .footprints"] {
+    count = tab.count(css("{layer} path"))
+    expect count > 10
+    for n in 1..=count {
+      ends = numbers_at(tab, "{layer} path:nth-child({n})", "d")
+      off = degrees_off(45 * point, ends[2] - ends[0], ends[3] - ends[1])
+      expect off > F64(Breadth.all[breadth].degrees) / 2.0
+    }
+  }
+}
+
+test "he's always at the tip of his trail, and is out of sight only at night" {
+  tab = open_page()
+  tab.type("Your words", "IT")
+  var times_indoors = 0
+  for time in 700..duration(tab) by 150 {
+    show_moment(tab, time)
+    here = numbers_at(tab, ".courtier > g", "transform")
+    expect [".poster .wax path:last-child", ".poster .footprints path:last-child"].any(newest => {
+      tab.count(css(newest)) == 1 and numbers_at(tab, newest, "d")[2..] == here
+    })
+
+    if numbers_at(tab, ".courtier > g > g", "opacity") != [1.0] {
+      expect tab.count(css(".poster .moon")) == 1
+      times_indoors += 1
+    }
+  }
+
+  expect times_indoors > 0
 }

@@ -1,4 +1,5 @@
 // Puts the whole poster together.
+import ./courtier
 import ./crayons
 import ./lodgings
 import ./scene { Shape, placed }
@@ -37,5 +38,6 @@ fn field(trip: Trip) -> Shape {
   shapes += trail.wax(trip.timetable)
   shapes += lodgings.cottages(trip.timetable)
   shapes.push(lodgings.moons(trip.timetable))
+  if courtier.draw(trip.timetable) is some(walker) { shapes.push(walker) }
   placed(F64(width) / 2.0, field_top + (field_height - down * scale) / 2.0, shapes, scale: scale)
 }

@@ -23,3 +23,8 @@ pub fn show_moment(tab: BrowserTab, time: Int) { tab.type("How far he has got", 
 pub fn duration(tab: BrowserTab) -> Int {
   tab.attribute("How far he has got", "max")?.to_int() else panic("the slider has no end")
 }
+
+// How far a move is from a compass bearing, measured without any of the page's own arithmetic.
+pub fn degrees_off(bearing: Int, east: F64, south: F64) -> F64 {
+  ((east.atan2(-south).to_degrees() - F64(bearing) + 180.0).floor_mod(360.0) - 180.0).abs()
+}

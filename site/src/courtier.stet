@@ -1,0 +1,86 @@
+// Moves the courtier along his journey. The tip of his crayon is what follows the legs.
+import ./figure
+import ./scene { Key, Shape, Track, key_at, named, placed }
+import ./timetable { Span, TimedLeg }
+import ./trail
+
+const size = 6.6
+
+// He walks this far to the east of the crayon, whichever way he faces. If he changed sides, or
+// bobbed as he walked, he might go an unlucky way while the crayon didn't.
+const beside_crayon = 44.0
+
+// How long he takes to go through a door.
+const doorway_time = 90
+
+pub fn draw(timetable: [TimedLeg]) -> Shape? {
+  end = (try timetable.last()).walk.until
+  parts = crayon_in_hand(timetable) + [placed(beside_crayon, 0.0, person(timetable, end))]
+  outdoors = Shape.animated(presence(timetable), [placed(0.0, 0.0, parts, scale: size)])
+  named("courtier", [:animated(whereabouts(timetable), [outdoors])])
+}
+
+fn whereabouts(timetable: [TimedLeg]) -> Track {
+  keys =
+    timetable.flat_map(it => [key_at(it.walk.from, it.leg.from), key_at(it.walk.until, it.leg.to)])
+  Track { effect: :translate, keys }
+}
+
+// He's out of sight while he's indoors.
+fn presence(timetable: [TimedLeg]) -> Track {
+  var keys: List<Key> = [Key { time: 0, x: 1.0 }]
+  for it in timetable.filter(timed => timed.leg.ends_at_house) {
+    keys.push(Key { time: it.night.from, x: 1.0 })
+    keys.push(Key { time: it.night.from + doorway_time, x: 0.0 })
+    keys.push(Key { time: it.night.until - doorway_time, x: 0.0 })
+    keys.push(Key { time: it.night.until, x: 1.0 })
+  }
+
+  Track { effect: :opacity, keys }
+}
+
+fn person(timetable: [TimedLeg], end: Int) -> List<Shape> {
+  var turning: List<Shape> = [
+    :during(Span { from: 0, until: end }, [swinging_leg(-7.0, 30.0), swinging_leg(7.0, -30.0)]),
+    scene.from_time(end, [placed(-11.0, -20.0, figure.leg()), placed(9.0, -20.0, figure.leg())]),
+  ]
+  turning += figure.body()
+  [Shape.animated(facing(timetable), turning)] + figure.arms()
+}
+
+fn swinging_leg(hip: F64, degrees: F64) -> Shape {
+  keys: List<Key> = [
+    Key { time: 0, x: degrees },
+    Key { time: 170, x: -degrees },
+    Key { time: 340, x: degrees },
+  ]
+  placed(hip, -20.0, [:animated(Track { effect: :rotate, keys, repeats: true }, figure.leg())])
+}
+
+// He's mirrored for a leg that goes west, but doesn't turn round for one that's nearly upright.
+fn facing(timetable: [TimedLeg]) -> Track {
+  var keys: List<Key> = [Key { time: 0, x: 1.0, y: 1.0 }], heading = 1.0
+  for it in timetable {
+    if F64(it.leg.to.x - it.leg.from.x) * heading > -60.0 { continue }
+    keys.push(Key { time: it.walk.from, x: heading, y: 1.0 })
+    heading = -heading
+    keys.push(Key { time: it.walk.from, x: heading, y: 1.0 })
+  }
+
+  Track { effect: :scale, keys }
+}
+
+fn crayon_in_hand(timetable: [TimedLeg]) -> List<Shape> {
+  var shapes = List<Shape>(), from = 0
+  for at, it in timetable {
+    next = timetable.get(at + 1)
+    if next?.leg.stroke.letter == it.leg.stroke.letter { continue }
+    until = next?.walk.from else scene.forever
+    shapes.push(:during(Span { from, until }, [
+      figure.crayon(trail.color_of(it.leg.stroke.letter)),
+    ]))
+    from = until
+  }
+
+  shapes
+}
