@@ -4,14 +4,14 @@
 // since with an elbow they would otherwise pass for 8 and O.
 
 A 0,10 3,0 6,10 | 6.2,7 0,7
-B 1.6,0 1.6,5 1.6,10 | 0,10 5.5,10 7.4,7.5 5,5 6.9,2.3 5,0 0,0 | 1.6,5 5,5
+B 1.6,0 1.6,5 1.6,10 | 0,10 5.5,10 7.4,7.5 5,5 1.6,5 | 5,5 6.9,2.3 5,0 0,0
 C 6,1.5 4.5,0 2,0 0,2.5 0,7.5 2,10 4.5,10 6,8.5
 D 1.6,0 1.6,5 1.6,10 | 0,10 4.8,10 7.4,7.2 7.4,2.8 4.8,0 0,0
 E 5.5,0 0,0 0,5 0,10 5.5,10 | 0,5 4.5,5
 F 5.5,0 0,0 0,5 0,10 | 0,5 4.5,5
 G 6,1.5 4.5,0 2,0 0,2.5 0,7.5 2,10 6,10 6.3,6 3.2,6
 H 0,0 0,5 0,10 | 0,5 6,5 | 6,0 6,5 6,10
-I 4,0 0,0 | 2,0 2,10 | 0,10 4,10
+I 5.6,0 0,0 | 2.8,0 2.8,10 | 0,10 5.6,10
 J 1.5,0 5,0 5,8 3,10 1.5,10 0,8
 K 0,0 0,5 0,10 | 5.5,0 0,5 5.8,10
 L 0,0 0,10 5.5,10

@@ -1,6 +1,7 @@
 // The cottages, and the nights that he spends in them.
 import random
 import ./crayons
+import ./plots
 import ./scene { Group, Key, Shape, Track, named, number, placed }
 import ./timetable { Span, TimedLeg }
 
@@ -11,19 +12,13 @@ const wall_colors: [Literal; 3] = ["#fff1b8", "#fffdf6", "#ffdfc4"]
 pub fn cottages(timetable: [TimedLeg]) -> List<Shape> {
   claim result.size == timetable.count(it => it.leg.ends_at_house)
 
-  var shapes = List<Shape>()
-  for at, timed in timetable {
-    if not timed.leg.ends_at_house { continue }
-
-    // Where the detours are close together, the cottages are smaller, so that they don't touch.
-    frontage = timed.leg.from.distance_to(timetable[at + 1].leg.to)
-    scale = (F64(frontage) / 48.0).clamp(4.2, 8.4)
-    site = timed.leg.to
-    house = placed(F64(site.x), F64(site.y), [cottage(at)], scale: scale, name: "house")
-    shapes.push(scene.from_time(timed.night.from, [house]))
-  }
-
-  shapes
+  arrivals = timetable.filter(it => it.leg.ends_at_house)
+  sites = plots.survey(arrivals.map(it => it.leg.to))
+  List.filled_by(arrivals.size, i => {
+    (middle, scale) = (sites[i].middle, F64(sites[i].width) / 36.0)
+    house = placed(F64(middle.x), F64(middle.y), [cottage(i)], scale: scale, name: "house")
+    scene.from_time(arrivals[i].night.from, [house])
+  })
 }
 
 // It's about 36 across, and no two lean the same way.

@@ -46,7 +46,9 @@ fn height_of(lines: [Text]) -> Int { max(0, lines.size * (letter_height + line_g
 
 fn best_lines(words: [Text]) -> List<Text> {
   pieces = words.flat_map(word => word.bytes.chunks(longest_word).map(it => it.utf8_lossy()))
-  choices = List.filled_by(24, extra => wrap(pieces, (4 + extra) * letter_height))
+
+  // The widest measure comes first, so that a tie goes to the fullest first line.
+  choices = List.filled_by(24, i => wrap(pieces, (27 - i) * letter_height))
   choices.min_by(lines => max(widest(lines), ideal_shape * height_of(lines))) else []
 }
 

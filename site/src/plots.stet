@@ -1,0 +1,49 @@
+// Finds room for the cottages. Someone may count them against the total of nights, so where the
+// elbows are crowded, the cottages shrink and step aside until none is hidden behind another.
+import ./geometry { Point }
+
+pub data Plot { middle: Point, width: Int }
+
+const least_width = 160
+const most_width = 300
+
+// These are all less than half the least width, so a cottage still covers its elbow.
+const sidesteps = [
+  (0, 0), (0, -75), (75, 0), (0, 75), (-75, 0), (53, -53), (53, 53), (-53, 53), (-53, -53),
+]
+
+pub fn survey(elbows: [Point]) -> List<Plot> {
+  var middles: List<Point> = elbows
+
+  // One cottage may crowd another as it steps aside, so they all get a second turn.
+  for _ in 0..2 {
+    for i, elbow in elbows {
+      neighbors = neighbors_of(i, middles)
+      choices = sidesteps.map(((east, south)) => elbow.moved(east, south))
+      middles[i] = choices.min_by(it => max(0, least_width - room_at(it, neighbors))) else elbow
+    }
+  }
+
+  List.filled_by(middles.size, i => {
+    room = room_at(middles[i], neighbors_of(i, middles))
+    Plot { middle: middles[i], width: room.clamp(least_width, most_width) }
+  })
+}
+
+fn neighbors_of(index: Size, middles: [Point]) -> List<Point> {
+  var neighbors = List<Point>()
+  for other, middle in middles {
+    if other != index and are_close(middle, middles[index]) { neighbors.push(middle) }
+  }
+
+  neighbors
+}
+
+// This is a quick way to rule out the many cottages that are too far off to matter.
+fn are_close(a: Point, b: Point) -> Bool {
+  (a.x - b.x).abs() < 2 * most_width and (a.y - b.y).abs() < 2 * most_width
+}
+
+fn room_at(point: Point, neighbors: [Point]) -> Int {
+  neighbors.map(it => it.distance_to(point)).min() else most_width
+}
