@@ -11,7 +11,7 @@
   --faded-ink: #62554a;
 }
 
-body { background: #eadfc8 }
+body, main { background: #eadfc8 }
 main { max-width: 100rem; margin: 0 auto; padding: 1.25rem 1.5rem 3rem }
 svg { stroke-linecap: round; stroke-linejoin: round }
 

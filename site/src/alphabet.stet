@@ -11,6 +11,11 @@ const glyphs: Map<Char, Glyph> = read_glyphs(source)
 
 pub fn glyph_for(character: Char) -> read Glyph? { glyphs.get(character) }
 
+// This is for text that's known to be drawable, as a Message's words are.
+pub fn glyph_of(character: Char) -> read Glyph {
+  glyph_for(character) else panic("there's no glyph for this character")
+}
+
 fn read_glyphs(text: Str) -> Map<Char, Glyph> {
   var found = Map<Char, Glyph>()
   for line in text.lines() {

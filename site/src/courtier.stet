@@ -4,7 +4,7 @@ import ./scene { Key, Shape, Track, key_at, named, placed }
 import ./timetable { Span, TimedLeg }
 import ./trail
 
-const size = 6.6
+const size = 7.6
 
 // He walks this far to the east of the crayon, whichever way he faces. If he changed sides, or
 // bobbed as he walked, he might go an unlucky way while the crayon didn't.

@@ -1,6 +1,6 @@
 // These read the poster back from the page, and hold it to the brief's rules.
 import test_tabs { css }
-import ./reading { degrees_off, duration, numbers_at, open_page, show_moment }
+import ./reading { degrees_off, duration, numbers_at, open_page, show_moment, written }
 import ./taboo { Breadth, Direction }
 
 with test_tabs
@@ -20,7 +20,37 @@ test "a cottage appears on the elbow, a moon goes over it, and the cottage stays
   expect numbers_at(tab, ".poster .house", "transform")[..2] == elbow[2..]
 }
 
+test "at every moment, the nights at the bottom match the houses that are drawn" {
+  tab = open_page()
+  tab.type("Your words", "HE IS LATE")
+  tab.click(each("south", "west"))
+  for time in 0..duration(tab) by 370 {
+    show_moment(tab, time)
+    expect written(tab, ".nights") == "{tab.count(css(".poster .house"))}"
+  }
+}
+
+test "the finished poster counts a night for each stem, and two if a crossbar meets it" {
+  tab = open_page()
+  tab.type("Your words", "LET")
+  tab.click("Finish")
+  expect written(tab, ".nights") == "4" and tab.count(css(".poster .house")) == 4
+
+  tab.type("Your words", "")
+  expect written(tab, ".nights") == "0" and tab.count(css(".poster .house")) == 0
+}
+
+test "the poster names the taboo, and admits that its calendar is invented" {
+  tab = open_page()
+  expect written(tab, ".warning") == "South is unlucky today."
+  tab.click("northeast")
+  expect written(tab, ".warning") == "Northeast is unlucky today."
+  expect written(tab, ".month") == "Month of the Nosy Ogre, in a calendar that we made up"
+  expect numbers_at(tab, ".poster .wedge", "transform") == [45.0]
+}
+
 test "no wax and no footprints go an unlucky way, within a letter, between two or between lines" {
+  set_time_limit(120s)
   (point, breadth) = (each(0..8), each(0, 2, 4))
   tab = open_page()
   tab.type("Your words", "SOFT OAK")

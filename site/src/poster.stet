@@ -1,8 +1,10 @@
 // Puts the whole poster together.
 import ./courtier
 import ./crayons
+import ./inscriptions
 import ./lodgings
 import ./scene { Shape, placed }
+import ./scenery
 import ./trail
 import ./trip { Trip }
 
@@ -10,17 +12,24 @@ pub const width = 1200
 pub const height = 900
 
 // The part of the poster that the words have to fit.
-const field_top = 190.0
+const field_top = 195.0
 const field_width = 1130.0
-const field_height = 520.0
+const field_height = 500.0
 
-// He needs this much room beside the words, in the ground's units.
-const elbow_room = 2300
+// He needs this much room beside the words, in the ground's units. He ends up on the right.
+const room_on_left = 900
+const room_on_right = 1350
 
 const largest_scale = 0.17
 
 pub fn compose(trip: Trip) -> List<Shape> {
-  [sheet(crayons.paper), field(trip), sheet("url(#tooth)")]
+  var shapes: List<Shape> = [sheet(crayons.paper)]
+  shapes += scenery.backdrop
+  shapes += inscriptions.heading(trip.journey.taboo)
+  shapes += inscriptions.nights_total(trip)
+  shapes.push(field(trip))
+  shapes.push(sheet("url(#tooth)"))
+  shapes
 }
 
 fn sheet(fill: Literal) -> Shape {
@@ -28,7 +37,8 @@ fn sheet(fill: Literal) -> Shape {
 }
 
 fn field(trip: Trip) -> Shape {
-  (across, down) = (F64(trip.layout.width + elbow_room), F64(max(1, trip.layout.height)))
+  (across, down) =
+    (F64(trip.layout.width + room_on_left + room_on_right), F64(max(1, trip.layout.height)))
   scale = min(largest_scale, min(field_width / across, field_height / down))
   var shapes: List<Shape> = [
     trail.pencil_guide(trip.layout.course),
@@ -39,5 +49,6 @@ fn field(trip: Trip) -> Shape {
   shapes += lodgings.cottages(trip.timetable)
   shapes.push(lodgings.moons(trip.timetable))
   if courtier.draw(trip.timetable) is some(walker) { shapes.push(walker) }
-  placed(F64(width) / 2.0, field_top + (field_height - down * scale) / 2.0, shapes, scale: scale)
+  middle = (F64(width) + F64(room_on_left - room_on_right) * scale) / 2.0
+  placed(middle, field_top + (field_height - down * scale) / 2.0, shapes, scale: scale)
 }

@@ -18,6 +18,12 @@ pub fn numbers_at(tab: BrowserTab, selector: Str, attribute: Str) -> List<F64> {
   numbers_in(tab.attribute(css(selector), attribute) else panic("the attribute is missing"))
 }
 
+// What a piece of the poster's handwriting says.
+pub fn written(tab: BrowserTab, selector: Str) -> Text {
+  expect tab.count(css(".poster {selector}")) == 1
+  tab.attribute(css(".poster {selector}"), "aria-label") else panic("it has no label")
+}
+
 pub fn show_moment(tab: BrowserTab, time: Int) { tab.type("How far he has got", "{time}") }
 
 pub fn duration(tab: BrowserTab) -> Int {

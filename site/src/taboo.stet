@@ -25,6 +25,8 @@ pub table Breadth | degrees: Int | spread: Int {
 
 pub data Taboo { direction: Direction = :south, breadth: Breadth = :customary }
 
+pub fn Direction.title(self) -> Text { @name[..1].upper_ascii() + @name[1..] }
+
 // How far a move goes in this direction. For the four corners of the compass, this and `across` are
 // both too large by the root of two, which leaves their ratio right.
 pub fn Direction.along(self, from: Point, to: Point) -> Int {

@@ -41,7 +41,7 @@ pub fn schedule(journey: Journey) -> List<TimedLeg> {
 }
 
 // Nights pass more quickly when there are many, but never so quickly that they'd flicker.
-fn night_time_for(nights: Size) -> Int { (30_000 / max(1, nights)).clamp(400, 1200) }
+fn night_time_for(nights: Size) -> Int { (25_000 / max(1, nights)).clamp(400, 1200) }
 
 fn letter_speeds(legs: [Leg], night_time: Int) -> Map<Int, Int> {
   var distances = Map<Int, Int>(), nights = Map<Int, Int>()

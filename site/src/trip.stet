@@ -19,5 +19,12 @@ pub fn Trip.new(words: [Text], taboo: Taboo) -> Trip {
   Trip { layout, timetable: timetable.schedule(planned), journey: planned }
 }
 
+// When he arrives at each house.
+pub fn Trip.dusks(self) -> List<Int> {
+  claim result.size == @journey.legs.count(leg => leg.ends_at_house)
+
+  @timetable.filter(it => it.leg.ends_at_house).map(it => it.night.from)
+}
+
 // When he takes his last step.
 pub fn Trip.end(self) -> Int { @timetable.last()?.walk.until else 0 }

@@ -1,6 +1,6 @@
 // Sets words in centered lines, and lays one unbroken course through all their strokes.
 import random
-import ./alphabet { Glyph, letter_height }
+import ./alphabet { glyph_of, letter_height }
 import ./course { Course }
 import ./geometry { Point }
 
@@ -30,10 +30,6 @@ pub fn lay_out(words: [Text]) -> Layout {
   placed = place(lines)
   letters = placed.map(it => it.character)
   Layout { course: course_through(placed), letters, width: widest(lines), height: height_of(lines) }
-}
-
-fn glyph_of(character: Char) -> read Glyph {
-  alphabet.glyph_for(character) else panic("a message has only characters that he can draw")
 }
 
 fn advance_of(character: Char) -> Int {

@@ -1,0 +1,38 @@
+// What's written above and below the journey.
+import ./calendar
+import ./compass
+import ./crayons
+import ./handwriting { Hand }
+import ./scene { Shape, placed }
+import ./taboo { Taboo }
+import ./timetable { Span }
+import ./trip { Trip }
+
+pub fn heading(taboo: Taboo) -> List<Shape> {
+  warning = "{taboo.direction.title()} is unlucky today."
+  month = "Month of the {calendar.month_of(taboo.direction)}, in a calendar that we made up"
+  [
+    placed(88.0, 118.0, compass.draw(taboo), scale: 0.85),
+    Hand { size: 27.0, color: "#b8231f" }.write(warning, 146.0, 84.0, name: "warning"),
+    Hand { size: 15.0, color: crayons.gray }.write(month, 147.0, 131.0, name: "month"),
+  ]
+}
+
+// The total goes up at the very moment when each cottage appears.
+pub fn nights_total(trip: Trip) -> List<Shape> {
+  label = Hand { size: 20.0, color: "#33388a", anchor: :end }
+  figure = Hand { size: 32.0, color: "#b8231f" }
+  dusks = trip.dusks()
+
+  var shapes: List<Shape> = [label.write("Nights in other people's houses:", 765.0, 854.0)]
+  for nights in 0..=dusks.size {
+    span = Span {
+      from: if nights == 0 { 0 } else { dusks[nights - 1] },
+      until: dusks.get(nights) else scene.forever,
+    }
+
+    shapes.push(:during(span, [figure.write("{nights}", 782.0, 844.0, name: "nights")]))
+  }
+
+  shapes
+}
