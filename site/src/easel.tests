@@ -40,6 +40,24 @@ test "the finished poster counts a night for each stem, and two if a crossbar me
   expect written(tab, ".nights") == "0" and tab.count(css(".poster .house")) == 0
 }
 
+test "the captions follow him from letter to letter, and then sum up" {
+  tab = open_page()
+  tab.type("Your words", "E-L")
+  var reports = List<Text>()
+  for tenth in 0..=10 {
+    show_moment(tab, duration(tab) * tenth / 10)
+    if reports.last() != written(tab, ".report") { reports.push(written(tab, ".report")) }
+  }
+
+  expect reports == [
+    "The letter E took three days. His host was adequate.",
+    "The - sign was done in a day.",
+    "The letter L took two days. There was a goose.",
+    "The message took four days. He considers this prompt.",
+  ]
+  expect written(tab, ".aside") == "At no point, technically, did he go south."
+}
+
 test "the poster names the taboo, and admits that its calendar is invented" {
   tab = open_page()
   expect written(tab, ".warning") == "South is unlucky today."

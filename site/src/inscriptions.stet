@@ -2,11 +2,15 @@
 import ./calendar
 import ./compass
 import ./crayons
+import ./diary { Caption }
 import ./handwriting { Hand }
 import ./scene { Shape, placed }
 import ./taboo { Taboo }
 import ./timetable { Span }
 import ./trip { Trip }
+
+const report_hand = Hand { size: 21.0, anchor: :middle }
+const aside_hand = Hand { size: 17.0, color: crayons.gray, anchor: :middle }
 
 pub fn heading(taboo: Taboo) -> List<Shape> {
   warning = "{taboo.direction.title()} is unlucky today."
@@ -15,6 +19,20 @@ pub fn heading(taboo: Taboo) -> List<Shape> {
     placed(88.0, 118.0, compass.draw(taboo), scale: 0.85),
     Hand { size: 27.0, color: "#b8231f" }.write(warning, 146.0, 84.0, name: "warning"),
     Hand { size: 15.0, color: crayons.gray }.write(month, 147.0, 131.0, name: "month"),
+  ]
+}
+
+// Each letter's caption shows while he's walking it.
+pub fn captions(trip: Trip) -> List<Shape> {
+  var shapes = diary.entries(trip).map(entry => Shape.during(entry.span, lines_of(entry.caption())))
+  shapes.push(scene.from_time(trip.end(), lines_of(diary.last_word(trip))))
+  shapes
+}
+
+fn lines_of(caption: Caption) -> List<Shape> {
+  [
+    report_hand.write(caption.report, 600.0, 771.0, name: "report"),
+    aside_hand.write(caption.aside, 600.0, 808.0, name: "aside"),
   ]
 }
 

@@ -26,6 +26,7 @@ pub fn compose(trip: Trip) -> List<Shape> {
   var shapes: List<Shape> = [sheet(crayons.paper)]
   shapes += scenery.backdrop
   shapes += inscriptions.heading(trip.journey.taboo)
+  shapes += inscriptions.captions(trip)
   shapes += inscriptions.nights_total(trip)
   shapes.push(field(trip))
   shapes.push(sheet("url(#tooth)"))

@@ -19,6 +19,11 @@ pub fn Trip.new(words: [Text], taboo: Taboo) -> Trip {
   Trip { layout, timetable: timetable.schedule(planned), journey: planned }
 }
 
+// The legs of one letter, including those on the way to it.
+pub fn Trip.legs_of(self, letter: Size) -> List<TimedLeg> {
+  @timetable.filter(it => it.leg.stroke.letter == letter)
+}
+
 // When he arrives at each house.
 pub fn Trip.dusks(self) -> List<Int> {
   claim result.size == @journey.legs.count(leg => leg.ends_at_house)

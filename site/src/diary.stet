@@ -1,0 +1,114 @@
+// An account of the journey, with an entry for each letter.
+import ./remarks
+import ./taboo { Taboo }
+import ./timetable { Span, TimedLeg }
+import ./trip { Trip }
+
+// `nights` are spent between the letter's first wax and its last. `road_nights` are spent getting
+// to it, or stepping aside at the very end. `day` is the one on which he first puts the crayon
+// down.
+pub data Entry {
+  key index: Size,
+  letter: Char,
+  span: Span,
+  day: Int,
+  nights: Int,
+  road_nights: Int,
+  mood: Int,
+}
+
+pub data Caption { report: Text, aside: Text }
+
+pub fn entries(trip: Trip) -> List<Entry> {
+  var written = List<Entry>(), day = 1
+  for index, letter in trip.layout.letters {
+    legs = trip.legs_of(index)
+    first = legs.find_where(it => it.leg.stroke.is_drawn) else panic("a letter has some wax")
+    last = legs.find_last_where(it => it.leg.stroke.is_drawn) else panic("a letter has some wax")
+    nights = nights_in(legs[first..=last])
+    written.push(Entry {
+      index,
+      letter,
+      span: Span {
+        from: if index == 0 { 0 } else { legs[0].walk.from },
+        until: legs[legs.size - 1].walk.until,
+      },
+      day: day + nights_in(legs[..first]),
+      nights,
+      road_nights: nights_in(legs) - nights,
+      mood: mood_at(trip.layout.letters, index, trip.journey.taboo),
+    })
+
+    day += nights_in(legs)
+  }
+
+  written
+}
+
+fn nights_in(legs: [TimedLeg]) -> Int { legs.count(it => it.leg.ends_at_house) }
+
+// A mood picks his remarks. It differs when a letter comes again, or under another taboo, and is
+// zero for the first E on an ordinary day, whose host is by tradition adequate.
+fn mood_at(letters: [Char], index: Size, taboo: Taboo) -> Int {
+  repeats = letters[..index].count(it => it == letters[index])
+  turn = Int(taboo.direction) - Int(Taboo {}.direction)
+  Int(letters[index]) - Int('E') + 3 * repeats + 5 * turn
+}
+
+pub fn Entry.caption(self) -> Caption {
+  subject = subject_for(@letter)
+  road = if @road_nights == 0 {
+    ""
+  } else {
+    "He also spent {counted(@road_nights, "night")} on the road. "
+  }
+
+  if @nights > 0 {
+    return Caption {
+      report: "{subject} took {counted(@nights + 1, "day")}. {@pick(remarks.on_hosts)}",
+      aside: road + @pick(remarks.excuses),
+    }
+  }
+
+  remark = if @road_nights == 0 { @pick(remarks.on_easy_letters) } else { @pick(remarks.on_hosts) }
+  Caption { report: "{subject} was done in a day.", aside: road + remark }
+}
+
+fn Entry.pick(self, choices: [Str]) -> Text { choices[@mood.floor_mod(choices.size)] }
+
+// What the poster says once he has stopped.
+pub fn last_word(trip: Trip) -> Caption {
+  if trip.layout.letters.is_empty() {
+    return Caption {
+      report: "He has nothing to write.",
+      aside: "He is at home, facing a safe way.",
+    }
+  }
+
+  Caption {
+    report: "The message took {counted(trip.journey.nights() + 1, "day")}. He considers this prompt.",
+    aside: "At no point, technically, did he go {trip.journey.taboo.direction.name}.",
+  }
+}
+
+fn subject_for(letter: Char) -> Text {
+  match letter {
+    'A'..='Z' => "The letter {letter}"
+    '0'..='9' => "The number {letter}"
+    '.' => "The full stop"
+    ',' => "The comma"
+    '!' => "The exclamation mark"
+    '?' => "The question mark"
+    '\'' => "The apostrophe"
+    else => "The {letter} sign"
+  }
+}
+
+const small_numbers = [
+  "no", "one", "two", "three", "four", "five", "six", "seven", "eight", "nine", "ten",
+]
+
+fn counted(count: Int, noun: Str) -> Text {
+  number: Text = small_numbers.get(count) else "{count}"
+  if count == 1 { "{number} {noun}" } else { "{number} {noun}s" }
+}

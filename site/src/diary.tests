@@ -1,0 +1,35 @@
+import ./message { Message }
+
+test "the letter E takes three days, and his host is adequate" {
+  written = entries(Trip(Message("BACK IN FIVE MINUTES").words, Taboo {}))
+  expect written[9].caption().report == "The letter E took three days. His host was adequate."
+}
+
+test "each letter is dated by the nights before it" {
+  written = entries(Trip(["LET"], Taboo {}))
+  expect written.map(it => (it.day, it.nights, it.road_nights)) == [(1, 1, 0), (2, 2, 0), (4, 1, 0)]
+}
+
+test "nights on the way to a letter aren't blamed on it" {
+  // He comes to the top of an L from the southwest, and neither of its strokes goes northeast.
+  entry = entries(Trip(["L"], Taboo { direction: :northeast }))[0]
+  expect (entry.day, entry.nights, entry.road_nights) == (2, 0, 1)
+  expect entry.caption().report == "The letter L was done in a day."
+  expect entry.caption().aside.starts_with("He also spent one night on the road. ")
+}
+
+test "the diary accounts for every night and every moment" (typed: Text, taboo: Taboo) {
+  walked = Trip(Message("So " + typed).words, taboo)
+  written = entries(walked)
+  expect written.sum(it => it.nights + it.road_nights) == walked.journey.houses().size
+
+  var now = 0
+  for entry in written {
+    expect entry.span.from == now
+    now = entry.span.until
+  }
+
+  expect now == walked.end()
+}
+
+expect [1, 3, 11].map(count => counted(count, "day")) == ["one day", "three days", "11 days"]
