@@ -1,5 +1,6 @@
 // A crayon courtier walks your words, and goes round by a cottage whenever that would be unlucky.
 import ./easel { Easel }
+import ./keepsakes { Keepsakes }
 import ./taboo_picker { BreadthPicker, DirectionPicker }
 import ./words_field { WordsField }
 
@@ -18,6 +19,7 @@ view Page() {
         <WordsField/>
         <DirectionPicker/>
         <BreadthPicker/>
+        <Keepsakes/>
       </div>
     </div>
   </main>

@@ -95,3 +95,16 @@ test "widening the taboo widens the wedge, and puts more elbows in a stem" {
     == "M0 0L-31.73 -24.35A40 40 0 0 1 31.73 -24.35Z"
   expect legs_in_wax(tab) == 2 * 3 + 1
 }
+
+test "saving partway through saves the whole journey, and needs some words" {
+  tab = open_page()
+  tab.type("Your words", "let")
+  wait(1s)
+  tab.click("Save the poster")
+  [file] = tab.downloads() else panic("there should be one download")
+  expect file.name == "courtier-let.svg"
+  expect file.text().split_text(`class="house"`).list().size - 1 == 4
+
+  tab.type("Your words", "")
+  expect tab.is_disabled("Save the poster")
+}

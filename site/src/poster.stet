@@ -33,7 +33,7 @@ pub fn compose(trip: Trip) -> List<Shape> {
   shapes
 }
 
-fn sheet(fill: Literal) -> Shape {
+pub fn sheet(fill: Literal) -> Shape {
   crayons.colored("M0 0H{width}V{height}H0Z", fill, edge: "none")
 }
 
