@@ -20,6 +20,7 @@ pub fn write(title: Str, picture: [Shape], end: Int) -> Text {
   """
     <svg xmlns="http://www.w3.org/2000/svg" viewBox="0 0 {width} {height}" stroke-linecap="round" stroke-linejoin="round">
     {title_tag.xml()}
+    <set id="film" attributeName="visibility" to="visible" begin="0s;film.end" dur="{film.length}ms"/>
     <pattern id="tooth" width="{tile}" height="{tile}" patternUnits="userSpaceOnUse">
     {film.shapes(crayons.tooth)}
     </pattern>
@@ -59,15 +60,18 @@ fn Film.group(self, group: Group) -> Text {
   "<g{class}{attribute("transform", group.transform)}>{@shapes(group.shapes)}</g>"
 }
 
+// A line's growth is cued from the film's clock, and runs for just its own span. If it ran for the
+// whole film, a browser would work out every line again on each frame.
 fn Film.line(self, line: Line) -> Text {
-  (dot, whole) = (line.outline_at(line.span.from), line.outline_at(line.span.until))
-  timing = keyframes(
-    [(0, dot), (line.span.from, dot), (line.span.until, whole), (@length, whole)],
-    @length,
-  )
+  span = line.span
+  (dot, whole) = (line.outline_at(span.from), line.outline_at(span.until))
+  growth = attribute("values", "{dot};{whole}")
+    + attribute("keyTimes", "0;1")
+    + attribute("begin", "film.begin+{span.from}ms")
+    + attribute("dur", "{span.until - span.from}ms")
   dashes = attribute("stroke-dasharray", line.dashes.map(it => "{it}"))
-  appearing = @shown_during(Span { from: line.span.from, until: @length })
-  "<path{path_attributes(whole, line.paint)}{dashes}>{appearing}<animate attributeName=\"d\"{timing}/></path>"
+  appearing = @shown_during(Span { from: span.from, until: @length })
+  "<path{path_attributes(whole, line.paint)}{dashes}>{appearing}<animate attributeName=\"d\"{growth}/></path>"
 }
 
 fn Film.during(self, span: Span, inner: [Shape]) -> Text {

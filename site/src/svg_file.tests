@@ -59,6 +59,21 @@ test "the saved total changes as each house appears, and without animation shows
     == [false, false, false, false, true]
 }
 
+test "the first wax grows from where he is to where he goes, and for just as long" {
+  tags = tags_in(saved(["L"]))
+  (growth, walker) = (near_class(tags, "wax", 3)[0], near_class(tags, "courtier", 2)[0])
+  expect tags.any(it => it.get("id") == "film" and it.get("dur") == walker.get("dur"))
+
+  // His keys 1 and 2 are the walk up to the letter, so 3 and 4 are its first leg.
+  stops = parts_of(walker, "values")
+  expect parts_of(growth, "values") == ["M{stops[3]}L{stops[3]}", "M{stops[3]}L{stops[4]}"]
+
+  length = numbers_in(parts_of(walker, "dur")[0])[0]
+  times = parts_of(walker, "keytimes").map(it => (numbers_in(it)[0] * length).round())
+  expect growth.get("begin") == "film.begin+{number(times[3])}ms"
+  expect growth.get("dur") == "{number(times[4] - times[3])}ms"
+}
+
 // A browser silently ignores an animation that breaks any of these.
 test "every animation has its keys in order, from start to end, with a value for each" {
   animations = tags_in(saved(["BACK", "SOON"])).filter(it => it.name.starts_with("animate"))
