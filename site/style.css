@@ -11,7 +11,7 @@
   --faded-ink: #62554a;
 }
 
-body, main { background: #eadfc8 }
+html, body, main { background: #eadfc8 }
 main { max-width: 100rem; margin: 0 auto; padding: 1.25rem 1.5rem 3rem }
 svg { stroke-linecap: round; stroke-linejoin: round }
 
@@ -34,6 +34,22 @@ svg { stroke-linecap: round; stroke-linejoin: round }
 
 .words { display: grid; gap: 0.3rem }
 .words input { background: var(--paper); font-size: 1.1rem; letter-spacing: 0.04em }
+
+section { margin-top: 2.5rem }
+section > .hint { margin: 0.2rem 0 0.9rem }
+
+/* A small sheet of paper that can be pressed. */
+.leaf {
+  width: 100%;
+  padding: 0.6rem 0.9rem;
+  border-radius: 3px;
+  background: var(--paper);
+  box-shadow: 0 1px 2px #0003;
+  text-align: start;
+}
+
+.leaf:hover { box-shadow: 0 3px 10px #3a240a55 }
+.leaf[aria-pressed="true"] { box-shadow: 0 0 0 2px var(--primary) }
 
 @media (max-width: 56rem) {
   main { padding: 1rem 0.75rem 2rem }

@@ -1,7 +1,9 @@
 // A crayon courtier walks your words, and goes round by a cottage whenever that would be unlucky.
 import ./easel { Easel }
 import ./keepsakes { Keepsakes }
+import ./studio
 import ./taboo_picker { BreadthPicker, DirectionPicker }
+import ./typefaces { Typefaces }
 import ./words_field { WordsField }
 
 view Page() {
@@ -22,5 +24,8 @@ view Page() {
         <Keepsakes/>
       </div>
     </div>
+    if not studio.message.words.is_empty() {
+      <Typefaces/>
+    }
   </main>
 }

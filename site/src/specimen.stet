@@ -1,0 +1,53 @@
+// A few finished letters by themselves, with their cottages.
+import ./alphabet { letter_height }
+import ./detour
+import ./lodgings
+import ./scene
+import ./stage { Shapes }
+import ./timetable { TimedLeg }
+import ./trail
+
+// This leaves room for a cottage on the outermost elbow.
+const padding = detour.reach + 170
+
+// The paper's grain is enlarged by this much, to suit the ground's units.
+const grain = 12
+
+pub view Specimen(legs: [TimedLeg]) {
+  live drawn = legs.filter(it => it.leg.stroke.is_drawn)
+  live shapes = trail.wax(@drawn) + lodgings.cottages(@drawn)
+  live frame = frame_round(@drawn)
+
+  <svg
+    class="specimen"
+    viewBox="{@frame.x} {@frame.y} {@frame.width} {@frame.height}"
+    aria-hidden="true"
+  >
+    <Shapes shapes={@shapes} now={scene.forever}/>
+    <rect
+      x={@frame.x / grain}
+      y={@frame.y / grain}
+      width={@frame.width / grain}
+      height={@frame.height / grain}
+      transform="scale({grain})"
+      fill="url(#tooth)"
+    />
+  </svg>
+}
+
+type Frame { x: Int, y: Int, width: Int, height: Int }
+
+// It goes by the strokes and not the detours, so a letter is the same size under every taboo.
+fn frame_round(legs: [TimedLeg]) -> Frame {
+  corners = legs.flat_map(it => [it.leg.stroke.from, it.leg.stroke.to])
+  (x, width) = extent(corners.map(it => it.x))
+  (y, height) = extent(corners.map(it => it.y))
+  Frame { x, y, width, height }
+}
+
+// The start and the length of a padded range that holds these, and has room for a whole letter.
+fn extent(values: [Int]) -> (Int, Int) {
+  (low, high) = (values.min() else 0, values.max() else 0)
+  length = max(high - low, letter_height) + 2 * padding
+  ((low + high - length) / 2, length)
+}
