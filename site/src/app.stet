@@ -1,4 +1,5 @@
 // A crayon courtier walks your words, and goes round by a cottage whenever that would be unlucky.
+import ./diary_pages { DiaryPages }
 import ./easel { Easel }
 import ./keepsakes { Keepsakes }
 import ./studio
@@ -26,6 +27,7 @@ view Page() {
     </div>
     if not studio.message.words.is_empty() {
       <Typefaces/>
+      <DiaryPages/>
     }
   </main>
 }

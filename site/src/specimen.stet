@@ -2,7 +2,6 @@
 import ./alphabet { letter_height }
 import ./detour
 import ./lodgings
-import ./scene
 import ./stage { Shapes }
 import ./timetable { TimedLeg }
 import ./trail
@@ -23,7 +22,7 @@ pub view Specimen(legs: [TimedLeg]) {
     viewBox="{@frame.x} {@frame.y} {@frame.width} {@frame.height}"
     aria-hidden="true"
   >
-    <Shapes shapes={@shapes} now={scene.forever}/>
+    <Shapes shapes={@shapes} now={legs.last()?.walk.until else 0}/>
     <rect
       x={@frame.x / grain}
       y={@frame.y / grain}

@@ -1,4 +1,5 @@
 // The page's state: what he's been asked to write, and how far he has got.
+import ./diary
 import ./message { Message }
 import ./poster
 import ./scene
@@ -15,6 +16,7 @@ var is_paused = false
 pub live message = Message(@typed)
 pub live trip = Trip(@message.words, @taboo)
 pub live picture = poster.compose(@trip)
+pub live entries = diary.entries(@trip)
 pub live now = min(@elapsed, @trip.end())
 pub live has_arrived = @elapsed >= @trip.end()
 pub live is_walking = not (@is_paused or @has_arrived)

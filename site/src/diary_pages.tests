@@ -1,0 +1,28 @@
+import test_tabs { css }
+import ./reading { open_page, written }
+
+with test_tabs
+
+test "the diary dates each letter and draws its cottages, and goes away with the words" {
+  tab = open_page()
+  tab.type("Your words", "LE E")
+  expect tab.texts(css(".diary .date")) == ["1st", "2nd", "4th"].map(it => "{it} of the Damp Heron")
+  expect tab.texts(css(".diary .report")) == [
+    "The letter L took two days. There was a goose.",
+    "The letter E took three days. His host was adequate.",
+    "The letter E took three days. His host pretended to be out.",
+  ]
+  expect [1, 2, 3].map(n => tab.count(css(".diary li:nth-child({n}) .house"))) == [1, 2, 2]
+
+  tab.type("Your words", "")
+  expect tab.count(css(".diary")) == 0
+}
+
+test "choosing a letter has him walk on from there" {
+  tab = open_page()
+  tab.type("Your words", "LET")
+  tab.click("Pause")
+  tab.click(css(".diary li:nth-child(3) button"))
+  expect written(tab, ".report").starts_with("The letter T") and written(tab, ".nights") == "3"
+  expect tab.is_visible("Pause")
+}
