@@ -35,6 +35,10 @@ svg { stroke-linecap: round; stroke-linejoin: round }
 .words { display: grid; gap: 0.3rem }
 .words input { background: var(--paper); font-size: 1.1rem; letter-spacing: 0.04em }
 
+.keepsakes { display: grid; grid-template-columns: auto auto; gap: 0.5rem }
+.keepsakes button { min-height: 2.6rem }
+.keepsakes .hint { grid-column: 1 / -1 }
+
 section { margin-top: 2.5rem }
 section > .hint { margin: 0.2rem 0 0.9rem }
 

@@ -1,13 +1,14 @@
 // The page's state: what he's been asked to write, and how far he has got.
 import ./diary
+import ./links
 import ./message { Message }
 import ./poster
 import ./scene
 import ./taboo { Taboo }
 import ./trip { Trip }
 
-pub var typed = "BACK IN FIVE MINUTES"
-pub var taboo = Taboo {}
+pub var typed = links.linked_words()
+pub var taboo = links.linked_taboo()
 
 // How long he has been on his way, in milliseconds. It may be past the journey's end.
 var elapsed = if prefers_stillness() { scene.forever } else { 0 }
@@ -25,12 +26,14 @@ fn prefers_stillness() -> Bool { Window.matches_media("(prefers-reduced-motion: 
 
 pub fn write(text: Str) {
   @typed = text
+  update_address_soon()
   if prefers_stillness() { finish() } else { set_out() }
 }
 
 // This shows the finished poster, so that one taboo's letters can be compared with another's.
 pub fn observe(chosen: Taboo) {
   @taboo = chosen
+  update_address_soon()
   finish()
 }
 
@@ -45,6 +48,16 @@ pub fn pause_at(time: Int) {
 }
 
 pub fn finish() { @elapsed = scene.forever }
+
+pub fn update_address() { links.put_in_address(@message.text(), @taboo) }
+
+// Browsers limit how often an address may change, so this waits for a gap in the typing.
+action update_address_soon() {
+  restart if running
+
+  await sleep(400ms)
+  update_address()
+}
 
 task walk {
   run while @is_walking
