@@ -12,22 +12,30 @@
 }
 
 html, body, main { background: #eadfc8 }
-main { max-width: 100rem; margin: 0 auto; padding: 1.25rem 1.5rem 3rem }
 svg { stroke-linecap: round; stroke-linejoin: round }
+
+button:not(.primary, .plain) { background: var(--paper); box-shadow: 0 1px 2px #0003 }
+button:not(.primary, .plain):enabled:hover { background: #fff }
 
 .hint { color: var(--faded-ink); font-size: 0.9rem; line-height: 1.3; overflow-wrap: anywhere }
 
 /* The poster is as large as it can be while it and its controls fit in the window. */
+main {
+  max-width: calc(25rem + max(44rem, (100dvh - 6rem) * 4 / 3));
+  margin: 0 auto;
+  padding: 1.25rem 1.5rem 3rem;
+}
+
 .desk {
   display: grid;
   grid-template:
     "title    easel" auto
-    "controls easel" 1fr / 20rem minmax(0, max(40rem, (100dvh - 6rem) * 4 / 3));
-  justify-content: center;
+    "controls easel" 1fr / 20rem minmax(0, 1fr);
   gap: 1rem 2rem;
 }
 
 .desk > header { grid-area: title; display: grid; gap: 0.5rem; line-height: 1.35 }
+h1 svg { display: block; width: 100%; max-width: 20rem }
 .easel { grid-area: easel }
 .controls { grid-area: controls; display: grid; gap: 1rem; align-content: start }
 .controls :is(label, legend) { font-size: 1rem; font-weight: 700 }
@@ -57,5 +65,6 @@ section > .hint { margin: 0.2rem 0 0.9rem }
 
 @media (max-width: 56rem) {
   main { padding: 1rem 0.75rem 2rem }
+  h1 svg { max-width: 14rem }
   .desk { grid-template: "title" "easel" "controls" / minmax(0, 1fr) }
 }

@@ -1,7 +1,10 @@
 // A crayon courtier walks your words, and goes round by a cottage whenever that would be unlucky.
+import ./crayons
 import ./diary_pages { DiaryPages }
 import ./easel { Easel }
+import ./handwriting { Hand }
 import ./keepsakes { Keepsakes }
+import ./stage { Shapes }
 import ./studio
 import ./taboo_picker { BreadthPicker, DirectionPicker }
 import ./typefaces { Typefaces }
@@ -11,7 +14,7 @@ view Page() {
   <main class="light">
     <div class="desk">
       <header>
-        <h1>"The Courtier Cannot Go South"</h1>
+        <Title/>
         <p>
           "He will gladly walk your words. But if a stroke points the unlucky way, he must go off "
           "at an angle, and stay the night at someone’s house."
@@ -30,4 +33,16 @@ view Page() {
       <DiaryPages/>
     }
   </main>
+}
+
+view Title() {
+  live lettering = [
+    Hand { size: 34.0 }.write("The Courtier", 4.0, 6.0),
+    Hand { size: 29.0, color: crayons.crimson }.write("Cannot Go South", 4.0, 54.0),
+  ]
+
+  <h1>
+    <span class="sr-only">"The Courtier Cannot Go South"</span>
+    <svg viewBox="0 0 320 90" aria-hidden="true"><Shapes shapes={@lettering}/></svg>
+  </h1>
 }

@@ -108,3 +108,22 @@ test "saving partway through saves the whole journey, and needs some words" {
   tab.type("Your words", "")
   expect tab.is_disabled("Save the poster")
 }
+
+test "on a phone, nothing runs off the side, and the caption is repeated in larger type" {
+  tab = open_page()
+  tab.resize(360, 740)
+  tab.type("Your words", "ELEVENSES")
+  expect not tab.overflows_horizontally(css("html"))
+  expect tab.texts(css(".subtitle")) == ["The letter E took three days. His host was adequate."]
+}
+
+test "the poster is described for someone who can't see it" {
+  tab = open_page(address: "/?words=let")
+  expect tab.name_of(css(".poster"))
+    == "“LET”, walked in crayon by a courtier who spends 4 nights in cottages to avoid going south"
+}
+
+test "the page survives being poked at random" {
+  set_time_limit(120s)
+  open_page(address: "/?words=hi").run_random_steps(60)
+}

@@ -8,14 +8,16 @@ const size = 7.6
 
 // He walks this far to the east of the crayon, whichever way he faces. If he changed sides, or
 // bobbed as he walked, he might go an unlucky way while the crayon didn't.
-const beside_crayon = 44.0
+const beside_crayon = 46.0
 
 // How long he takes to go through a door.
 const doorway_time = 90
 
 pub fn draw(timetable: [TimedLeg]) -> Shape? {
   end = (try timetable.last()).walk.until
-  parts = crayon_in_hand(timetable) + [placed(beside_crayon, 0.0, person(timetable, end))]
+  var parts: List<Shape> = [placed(beside_crayon, 0.0, [person(timetable, end)])]
+  parts += crayon_in_hand(timetable)
+  parts.push(placed(beside_crayon, 0.0, figure.arms()))
   outdoors = Shape.animated(presence(timetable), [placed(0.0, 0.0, parts, scale: size)])
   named("courtier", [:animated(whereabouts(timetable), [outdoors])])
 }
@@ -39,13 +41,13 @@ fn presence(timetable: [TimedLeg]) -> Track {
   Track { effect: :opacity, keys }
 }
 
-fn person(timetable: [TimedLeg], end: Int) -> List<Shape> {
+fn person(timetable: [TimedLeg], end: Int) -> Shape {
   var turning: List<Shape> = [
     :during(Span { from: 0, until: end }, [swinging_leg(-7.0, 30.0), swinging_leg(7.0, -30.0)]),
     scene.from_time(end, [placed(-11.0, -20.0, figure.leg()), placed(9.0, -20.0, figure.leg())]),
   ]
   turning += figure.body()
-  [Shape.animated(facing(timetable), turning)] + figure.arms()
+  :animated(facing(timetable), turning)
 }
 
 fn swinging_leg(hip: F64, degrees: F64) -> Shape {

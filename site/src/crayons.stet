@@ -5,13 +5,15 @@ import ./scene { Paint, Shape, number }
 pub const paper: Literal = "#fdf7e7"
 pub const black: Literal = "#2b2530"
 pub const gray: Literal = "#6b6259"
-pub const pencil: Literal = "#d5cbb6"
+pub const pencil: Literal = "#c9bea8"
 pub const brown: Literal = "#7d4a25"
 pub const red: Literal = "#dc2f2b"
+pub const crimson: Literal = "#b8231f"
 pub const orange: Literal = "#ee7412"
 pub const yellow: Literal = "#f9c623"
 pub const green: Literal = "#23903f"
 pub const blue: Literal = "#2160cd"
+pub const midnight: Literal = "#33388a"
 pub const purple: Literal = "#8138b0"
 pub const pink: Literal = "#e23f8b"
 

@@ -1,4 +1,4 @@
-.easel { display: grid; gap: 0.9rem; align-content: start }
+.easel { display: grid; grid-template-columns: minmax(0, 1fr); gap: 0.9rem; align-content: start }
 
 .poster {
   display: block;
@@ -10,3 +10,10 @@
 .playback { display: flex; align-items: center; gap: 0.9rem }
 .playback input { flex: 1; min-width: 0 }
 .play { min-width: 7.5rem }
+
+.subtitle { display: none; min-height: 2lh; line-height: 1.25; font-style: italic; text-align: center }
+
+@media (max-width: 40rem) {
+  .easel { gap: 0.6rem }
+  .subtitle { display: block }
+}

@@ -1,6 +1,7 @@
 // The poster, and the controls that move it through time.
 import icons { Icon }
 import ./crayons
+import ./diary
 import ./poster
 import ./stage { Shapes }
 import ./studio
@@ -8,17 +9,23 @@ import ./studio
 pub view Easel() {
   <div class="easel">
     <Poster/>
+    <Subtitle/>
     <Playback/>
   </div>
 }
 
 view Poster() {
+  live nights = studio.trip.journey.nights().with_noun("night", "nights")
+  live description =
+    "“{studio.message.text()}”, walked in crayon by a courtier who spends {@nights} "
+      + "in cottages to avoid going {studio.taboo.direction.name}"
+
   <svg
     id="poster"
     class="poster"
     viewBox="0 0 {poster.width} {poster.height}"
     role="img"
-    aria-label={studio.message.text()}
+    aria-label={@description}
   >
     <pattern
       id="tooth"
@@ -30,6 +37,14 @@ view Poster() {
     </pattern>
     <Shapes shapes={studio.picture} now={studio.now}/>
   </svg>
+}
+
+// On a phone, the poster's own caption is too small to read.
+view Subtitle() {
+  live entry = studio.entries.first_where(it => it.span.has(studio.now))
+  live caption = @entry?.caption() else diary.last_word(studio.trip)
+
+  <p class="subtitle">{@caption.report}</p>
 }
 
 view Playback() {

@@ -17,7 +17,7 @@ pub fn heading(taboo: Taboo) -> List<Shape> {
   month = "Month of the {calendar.month_of(taboo.direction)}, in a calendar that we made up"
   [
     placed(88.0, 118.0, compass.draw(taboo), scale: 0.85),
-    Hand { size: 27.0, color: "#b8231f" }.write(warning, 146.0, 84.0, name: "warning"),
+    Hand { size: 27.0, color: crayons.crimson }.write(warning, 146.0, 84.0, name: "warning"),
     Hand { size: 15.0, color: crayons.gray }.write(month, 147.0, 131.0, name: "month"),
   ]
 }
@@ -38,8 +38,8 @@ fn lines_of(caption: Caption) -> List<Shape> {
 
 // The total goes up at the very moment when each cottage appears.
 pub fn nights_total(trip: Trip) -> List<Shape> {
-  label = Hand { size: 20.0, color: "#33388a", anchor: :end }
-  figure = Hand { size: 32.0, color: "#b8231f" }
+  label = Hand { size: 20.0, color: crayons.midnight, anchor: :end }
+  figure = Hand { size: 32.0, color: crayons.crimson }
   dusks = trip.dusks()
 
   var shapes: List<Shape> = [label.write("Nights in other people's houses:", 765.0, 854.0)]

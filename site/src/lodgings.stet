@@ -42,7 +42,7 @@ fn cottage(seed: Int) -> Shape {
 // Night only falls where he is, as a scribble behind that cottage.
 pub fn darkness(timetable: [TimedLeg]) -> Shape {
   for_each_night(timetable, "night", _ => [
-    crayons.line(dark_scribble, "#33388a", width: 11.0),
+    crayons.line(dark_scribble, crayons.midnight, width: 11.0),
     crayons.line(stars, crayons.yellow),
   ])
 }

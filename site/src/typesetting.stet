@@ -98,7 +98,7 @@ fn course_through(placed: [Placed]) -> Course {
 
 // Takes the lane between two lines, so that no house on the way is built in the middle of a word.
 fn return_carriage(edit course: Course, from: Placed, to: Placed, index: Size) {
-  lane = to.corner.y - line_gap * 2 / 3
+  lane = to.corner.y - line_gap * 3 / 4
   course.go_to(Point { x: from.right() + letter_gap, y: lane }, false, index, from.middle())
   course.go_to(Point { x: to.corner.x - letter_gap, y: lane }, false, index, from.middle())
 }
