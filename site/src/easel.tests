@@ -105,3 +105,13 @@ test "he's always at the tip of his trail, and is out of sight only at night" {
 
   expect times_indoors > 0
 }
+
+test "he and his crayon stay on the paper" {
+  set_time_limit(120s)
+  tab = open_page(address: "/?unlucky=west&width=prudent&words={each("EAT+UP", "INCONVENIENCED")}")
+  for step in 0..=40 {
+    show_moment(tab, duration(tab) * step / 40)
+    (paper, him) = (tab.bounding_box(css(".poster")), tab.bounding_box(css(".courtier")))
+    expect paper.y < him.y and paper.x < him.x and him.x + him.width < paper.x + paper.width
+  }
+}

@@ -12,7 +12,7 @@ pub const width = 1200
 pub const height = 900
 
 // The part of the poster that the words have to fit.
-const field_top = 195.0
+const field_middle = 445.0
 const field_width = 1130.0
 const field_height = 500.0
 
@@ -20,7 +20,8 @@ const field_height = 500.0
 const room_on_left = 900
 const room_on_right = 1350
 
-const largest_scale = 0.17
+// On the highest elbow, his crayon reaches this far above the words.
+const headroom = 1550
 
 pub fn compose(trip: Trip) -> List<Shape> {
   var shapes: List<Shape> = [sheet(crayons.paper)]
@@ -38,9 +39,16 @@ pub fn sheet(fill: Literal) -> Shape {
 }
 
 fn field(trip: Trip) -> Shape {
-  (across, down) =
-    (F64(trip.layout.width + room_on_left + room_on_right), F64(max(1, trip.layout.height)))
-  scale = min(largest_scale, min(field_width / across, field_height / down))
+  across = F64(trip.layout.width + room_on_left + room_on_right)
+  down = F64(max(1, trip.layout.height))
+  fitting_scale = min(field_width / across, field_height / down)
+  scale = min(fitting_scale, field_middle / (down / 2.0 + F64(headroom)))
+  x = (F64(width) + F64(room_on_left - room_on_right) * scale) / 2.0
+  placed(x, field_middle - down * scale / 2.0, ground(trip), scale: scale)
+}
+
+// The journey's layers, from back to front.
+fn ground(trip: Trip) -> List<Shape> {
   var shapes: List<Shape> = [
     trail.pencil_guide(trip.layout.course),
     trail.footprints(trip.timetable),
@@ -50,6 +58,5 @@ fn field(trip: Trip) -> Shape {
   shapes += lodgings.cottages(trip.timetable)
   shapes.push(lodgings.moons(trip.timetable))
   if courtier.draw(trip.timetable) is some(walker) { shapes.push(walker) }
-  middle = (F64(width) + F64(room_on_left - room_on_right) * scale) / 2.0
-  placed(middle, field_top + (field_height - down * scale) / 2.0, shapes, scale: scale)
+  shapes
 }
