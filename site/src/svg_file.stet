@@ -70,7 +70,9 @@ fn Film.line(self, line: Line) -> Text {
     + attribute("begin", "film.begin+{span.from}ms")
     + attribute("dur", "{span.until - span.from}ms")
   dashes = attribute("stroke-dasharray", line.dashes.map(it => "{it}"))
-  appearing = @shown_during(Span { from: span.from, until: @length })
+
+  // Key times are rounded, and a line that appeared just before its cue would flash at full length.
+  appearing = @shown_during(Span { from: span.from + 1, until: @length })
   "<path{path_attributes(whole, line.paint)}{dashes}>{appearing}<animate attributeName=\"d\"{growth}/></path>"
 }
 

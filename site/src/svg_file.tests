@@ -72,6 +72,9 @@ test "the first wax grows from where he is to where he goes, and for just as lon
   times = parts_of(walker, "keytimes").map(it => (numbers_in(it)[0] * length).round())
   expect growth.get("begin") == "film.begin+{number(times[3])}ms"
   expect growth.get("dur") == "{number(times[4] - times[3])}ms"
+
+  appearing = near_class(tags, "wax", 2)[0]
+  expect numbers_in(parts_of(appearing, "keytimes")[1])[0] * length > times[3] + 0.5
 }
 
 // A browser silently ignores an animation that breaks any of these.
