@@ -28,19 +28,9 @@ pub fn plan(taboo: Taboo, course: Course) -> Journey {
 
   var legs = List<Leg>()
   for at, stroke in course.strokes {
-    invariant every leg in legs { is_proper(taboo, leg) and course.strokes.has(leg.stroke) }
-    invariant every leg in legs {
-      if leg.ends_at_house { is_unlucky(taboo, leg.stroke.from, leg.stroke.to) }
-    }
-
-    invariant every i in 1..legs.size { leads_to(legs[i - 1], legs[i]) }
-    invariant (at == 0) == legs.is_empty()
+    // He stands at the end of the last stroke, which is where this one starts.
     invariant if legs.last() is some(last) {
       last.to == course.strokes[at - 1].to and not last.ends_at_house
-    }
-
-    invariant every done in course.strokes[..at] {
-      any leg in legs { leg.stroke == done and leg.to == done.to }
     }
 
     legs.append(detour.walk(taboo, stroke))

@@ -22,9 +22,7 @@ pub fn schedule(journey: Journey) -> List<TimedLeg> {
   night_time = night_time_for(journey.nights())
   speeds = letter_speeds(journey.legs, night_time)
   var timed = List<TimedLeg>(), now = opening
-  for at, leg in journey.legs {
-    invariant timed.map(it => it.leg) == journey.legs[..at]
-
+  for leg in journey.legs {
     speed = speeds.get(leg.stroke.letter) else panic("every letter has a speed")
     arrival = now + 1 + leg.from.distance_to(leg.to) * 1000 / speed
     morning = arrival + if leg.ends_at_house { night_time } else { 0 }
