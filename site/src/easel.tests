@@ -20,6 +20,18 @@ test "a cottage appears on the elbow, a moon goes over it, and the cottage stays
   expect numbers_at(tab, ".poster .house", "transform")[..2] == elbow[2..]
 }
 
+test "the moon rises in the east and sets in the west" {
+  tab = open_page(address: "/?words=L")
+  var angles = List<F64>()
+  for time in 0..duration(tab) by 100 {
+    show_moment(tab, time)
+    if tab.count(css(".moon")) == 1 { angles += numbers_at(tab, ".moon > g", "transform") }
+  }
+
+  expect angles == angles.sorted().reversed()
+  expect angles[0] > 60.0 and angles[angles.size - 1] < -60.0
+}
+
 test "at every moment, the nights at the bottom match the houses that are drawn" {
   tab = open_page()
   tab.type("Your words", "HE IS LATE")

@@ -62,5 +62,14 @@ fn path_through(corners: [Point]) -> Text {
   "M" + corners.map(it => "{it.x / path_unit} {it.y / path_unit}").join(" ")
 }
 
+test "what's drawn is what the label says" {
+  :group(group) = Hand { size: 10.0 }.write("17", 0.0, 0.0) else panic("it's a group")
+  [:path(outline, _)] = group.shapes else panic("it's one path")
+
+  // Each letter wobbles up or down, so this reads just the x of each corner.
+  corners = outline.replace("M", " ").words().list().chunks(2).map(it => "{it[0]}")
+  expect group.label == "17" and corners.join(" ") == "0 12 12 0 25 37 67 47"
+}
+
 expect outline_of("- -").split('M').list().size == 3
 expect Hand { size: 10.0 }.width_of("T T") == 7.0 + 2.4 + 2.6 + 2.4 + 7.0
