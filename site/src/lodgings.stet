@@ -13,7 +13,8 @@ pub fn cottages(timetable: [TimedLeg]) -> List<Shape> {
   claim result.size == timetable.count(it => it.leg.ends_at_house)
 
   arrivals = timetable.filter(it => it.leg.ends_at_house)
-  sites = plots.survey(arrivals.map(it => it.leg.to))
+  letter_count = Set.of(timetable.map(it => it.leg.stroke.letter)).size
+  sites = plots.survey(arrivals.map(it => it.leg.to), letter_count)
   List.filled_by(arrivals.size, i => {
     (middle, scale) = (sites[i].middle, F64(sites[i].width) / 36.0)
     house = placed(F64(middle.x), F64(middle.y), [cottage(i)], scale: scale, name: "house")

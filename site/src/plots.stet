@@ -12,7 +12,9 @@ const sidesteps = [
   (0, 0), (0, -75), (75, 0), (0, 75), (-75, 0), (53, -53), (53, 53), (-53, 53), (-53, -53),
 ]
 
-pub fn survey(elbows: [Point]) -> List<Plot> {
+pub fn survey(elbows: [Point], letter_count: Size) -> List<Plot> {
+  // The more cottages there are to a letter, the smaller they all are, or they'd bury the words.
+  widest = (360 - 30 * elbows.size / max(1, letter_count)).clamp(least_width, most_width)
   var middles: List<Point> = elbows
 
   // One cottage may crowd another as it steps aside, so they all get a second turn.
@@ -26,7 +28,7 @@ pub fn survey(elbows: [Point]) -> List<Plot> {
 
   List.filled_by(middles.size, i => {
     room = room_at(middles[i], neighbors_of(i, middles))
-    Plot { middle: middles[i], width: room.clamp(least_width, most_width) }
+    Plot { middle: middles[i], width: room.clamp(least_width, widest) }
   })
 }
 
