@@ -91,9 +91,18 @@ fn course_through(placed: [Placed]) -> Course {
     }
   }
 
-  finish = Point { x: last.right() + margin, y: last.corner.y + letter_height }
-  course.go_to(finish, false, placed.size - 1, last.middle())
+  step_aside(edit course, last, placed.size - 1)
   course
+}
+
+// He comes down to the baseline first, so that he won't end up standing in front of a house.
+fn step_aside(edit course: Course, last: Placed, index: Size) {
+  foot = Point { x: last.right(), y: last.corner.y + letter_height }
+  if course.end.y < foot.y - letter_height / 10 {
+    course.go_to(foot.moved(margin / 5, 0), false, index, last.middle())
+  }
+
+  course.go_to(foot.moved(margin, 0), false, index, last.middle())
 }
 
 // Takes the lane between two lines, so that no house on the way is built in the middle of a word.

@@ -1,4 +1,6 @@
 import ./message { Message }
+import ./taboo { Breadth, Direction, Taboo }
+import ./trip { Trip }
 
 test "words are broken into the lines that let them be largest" {
   expect best_lines(["BACK", "IN", "FIVE", "MINUTES"]) == ["BACK IN", "FIVE", "MINUTES"]
@@ -42,5 +44,16 @@ test "each letter is clear to the right of the one before, or below it" (typed: 
     for b in drawn.filter(it => it.letter == a.letter + 1) {
       expect b.to.x - a.to.x > 400 or b.to.y - a.to.y > 400
     }
+  }
+}
+
+test "he doesn't come to rest in front of a house, where it couldn't be counted" {
+  taboo = Taboo { direction: Direction.all[each(0..8)], breadth: Breadth.all[each(0..5)] }
+  for letter in "ABCDEFGHIJKLMNOPQRSTUVWXYZ0123456789.!?'".chars {
+    walked = Trip(["{letter}"], taboo)
+    end = walked.layout.course.end
+
+    // He and his crayon fill the space above his feet, from a little west of the crayon's tip.
+    expect walked.journey.houses().all(it => it.x < end.x - 150 or it.y > end.y)
   }
 }
