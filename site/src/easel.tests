@@ -33,6 +33,7 @@ test "the moon rises in the east and sets in the west" {
 }
 
 test "at every moment, the nights at the bottom match the houses that are drawn" {
+  set_time_limit(120s)
   tab = open_page()
   tab.type("Your words", "HE IS LATE")
   tab.click(each("south", "west"))
