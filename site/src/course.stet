@@ -42,6 +42,17 @@ pub fn Stroke.passes_within(self, reach: Int, point: Point) -> Bool {
     and min(@from.y, @to.y) - reach <= point.y <= max(@from.y, @to.y) + reach
 }
 
+// Whether `later` is further along the stroke than `earlier`, and isn't past its end.
+pub spec fn gains_ground(stroke: Stroke, earlier: Point, later: Point) -> Bool {
+  progress(stroke, earlier) < progress(stroke, later) <= progress(stroke, stroke.to)
+}
+
+// How far along the stroke a point is, multiplied by the stroke's length.
+pub spec fn progress(stroke: Stroke, point: Point) -> Int {
+  (from, to) = (stroke.from, stroke.to)
+  (to.x - from.x) * (point.x - from.x) + (to.y - from.y) * (point.y - from.y)
+}
+
 // Each stroke begins where the last one ended, so the moves between letters are strokes too.
 pub type Course { pub readonly strokes: List<Stroke>, pub readonly end: Point }
   claim every i in 1..@strokes.size { @strokes[i].from == @strokes[i - 1].to }

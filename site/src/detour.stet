@@ -1,8 +1,10 @@
 // How he gets along one stroke. If it points an unlucky way, he heads off at an angle, stays the
 // night, and comes back to it from there. The court called this katatagae.
-import ./course { Side, Stroke, is_near }
+import ./course { Side, Stroke, gains_ground, is_near }
 import ./geometry { Point }
 import ./taboo { Taboo, is_unlucky }
+
+part proofs/detour
 
 // No house is further than this from its stroke, which is a quarter of a letter's height.
 pub const reach = 250
@@ -22,10 +24,13 @@ pub spec fn is_proper(taboo: Taboo, leg: Leg) -> Bool {
     and is_near(leg.stroke, if leg.ends_at_house { reach } else { rounding }, leg.to)
 }
 
-// The next leg starts where this one ends. From a house, it goes straight back to the same stroke.
+// The next leg starts where this one ends. From a house, it goes straight back to the same stroke,
+// and rejoins it further along than he left it.
 pub spec fn leads_to(leg: Leg, next: Leg) -> Bool {
-  next.from == leg.to
-    and (not leg.ends_at_house or (next.stroke == leg.stroke and not next.ends_at_house))
+  rejoins = next.stroke == leg.stroke
+    and not next.ends_at_house
+    and gains_ground(leg.stroke, leg.from, next.to)
+  next.from == leg.to and (rejoins or not leg.ends_at_house)
 }
 
 // These legs are a proper way along the stroke, from its start as far as `end`.
@@ -43,6 +48,7 @@ pub fn walk(taboo: Taboo, stroke: Stroke) -> List<Leg> {
   claim follows(taboo, result, stroke, stroke.to)
   claim result[0].ends_at_house == is_unlucky(taboo, stroke.from, stroke.to)
   claim if not is_unlucky(taboo, stroke.from, stroke.to) { result.size == 1 }
+  claim terminates
 
   if not taboo.forbids(stroke.from, stroke.to) {
     return [Leg { from: stroke.from, to: stroke.to, ends_at_house: false, stroke }]
@@ -50,6 +56,9 @@ pub fn walk(taboo: Taboo, stroke: Stroke) -> List<Leg> {
 
   var nights = 1
   loop {
+    invariant 1 <= nights <= extent(stroke)
+    decreases extent(stroke) - nights
+
     if zigzag(taboo, stroke, nights) is some(legs) { return legs }
     nights += 1
   }
@@ -57,19 +66,25 @@ pub fn walk(taboo: Taboo, stroke: Stroke) -> List<Leg> {
 
 // Walks a stroke in equal detours, or gives none if they'd stray too far.
 fn zigzag(taboo: Taboo, stroke: Stroke, nights: Int) -> List<Leg>? {
-  require nights > 0
+  proved require 0 < nights <= extent(stroke)
   claim if result is some(legs) {
     follows(taboo, legs, stroke, stroke.to) and legs[0].ends_at_house
   }
+
+  // The smallest detours that there can be never stray too far, which is why the search ends.
+  claim if nights == extent(stroke) { result is not none }
 
   var legs = List<Leg>(), from = stroke.from
   for night in 0..nights {
     invariant if night == 0 { legs.is_empty() and from == stroke.from }
     invariant if night > 0 { follows(taboo, legs, stroke, from) and legs[0].ends_at_house }
     invariant if night == nights { from == stroke.to }
+    invariant is_cut(stroke, night, nights, from)
 
     to = stroke.from.toward(stroke.to, night + 1, nights)
     house = find_house(taboo, from, to, stroke.side)
+    proof cuts_advance(stroke, night, nights, from, to)
+    proof cuts_stay_near(stroke, night + 1, nights, to, house)
     if not (stroke.passes_within(reach, house) and stroke.passes_within(rounding, to)) {
       return none
     }
@@ -86,6 +101,7 @@ fn zigzag(taboo: Taboo, stroke: Stroke, nights: Int) -> List<Leg>? {
 // and the walk back have both left the wedge.
 fn find_house(taboo: Taboo, from: Point, to: Point, side: Side) -> Point {
   claim not is_unlucky(taboo, from, result) and not is_unlucky(taboo, result, to)
+  claim if are_within(1, from, to) { are_within(100, to, result) }
 
   direction = taboo.direction
   turn = turning_point(taboo, from, to, side)

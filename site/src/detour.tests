@@ -29,7 +29,7 @@ test "a wider taboo costs more nights, and not a longer way round" {
 // No stroke on a poster is as long as this.
 type Offset = Int where -30_000 <= it <= 30_000
 
-// The proof says that any way which is found is proper. It doesn't say that the search ends.
+// The proof says that a proper way is always found, but would allow a night for every unit.
 test "a way is found along any stroke" (taboo: Taboo, x: Offset, y: Offset, side: Side) {
   stroke = Stroke { ..stroke_to(x, y), side }
   nights = walk(taboo, stroke).count(leg => leg.ends_at_house)
