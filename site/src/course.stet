@@ -63,6 +63,11 @@ pub fn Course.new(start: Point) -> Course { Course { strokes: [], end: start } }
 // Any detour will bend away from `middle`, which keeps the inside of a letter clear.
 pub fn Course.go_to(edit self, to: Point, is_drawn: Bool, letter: Size, middle: Point) {
   claim @end == to
+  claim @strokes.size == old @strokes.size + if to == old @end { 0 } else { 1 }
+  claim @strokes[..old @strokes.size] == old @strokes
+  claim every added in @strokes[old @strokes.size..] {
+    added == Stroke { from: old @end, to, is_drawn, letter, side: added.side }
+  }
 
   if to == @end { return }
   stroke = Stroke { from: @end, to, is_drawn, letter }

@@ -24,28 +24,44 @@ pub spec fn is_proper(taboo: Taboo, leg: Leg) -> Bool {
     and is_near(leg.stroke, if leg.ends_at_house { reach } else { rounding }, leg.to)
 }
 
-// The next leg starts where this one ends. From a house, it goes straight back to the same stroke,
-// and rejoins it further along than he left it.
+// A stroke's last leg.
+pub spec fn finishes_stroke(leg: Leg) -> Bool { not leg.ends_at_house and leg.to == leg.stroke.to }
+
+// A stroke's first leg sets out from its start, and goes either to a house or the whole way.
+pub spec fn begins_stroke(leg: Leg) -> Bool {
+  leg.from == leg.stroke.from and (leg.ends_at_house or finishes_stroke(leg))
+}
+
+// The next leg starts where this one ends, and keeps to the same stroke until that's finished. From
+// a house, it goes straight back to the stroke, and rejoins it further along than he left it.
 pub spec fn leads_to(leg: Leg, next: Leg) -> Bool {
-  rejoins = next.stroke == leg.stroke
-    and not next.ends_at_house
-    and gains_ground(leg.stroke, leg.from, next.to)
-  next.from == leg.to and (rejoins or not leg.ends_at_house)
+  if next.from != leg.to { return false }
+  if finishes_stroke(leg) { return begins_stroke(next) }
+  if next.stroke != leg.stroke { return false }
+  if not leg.ends_at_house { return next.ends_at_house }
+  not next.ends_at_house and gains_ground(leg.stroke, leg.from, next.to)
 }
 
 // These legs are a proper way along the stroke, from its start as far as `end`.
 pub spec fn follows(taboo: Taboo, legs: [Leg], stroke: Stroke, end: Point) -> Bool {
   legs.size > 0
-    and legs[0].from == stroke.from
+    and begins_stroke(legs[0])
     and legs[legs.size - 1].to == end
     and not legs[legs.size - 1].ends_at_house
     and (every leg in legs { leg.stroke == stroke and is_proper(taboo, leg) })
     and (every i in 1..legs.size { leads_to(legs[i - 1], legs[i]) })
+    and (every i in 0..legs.size - 1 { not finishes_stroke(legs[i]) })
+}
+
+// The strokes that these legs finish, in the order that they do.
+pub spec fn finished_strokes(legs: [Leg]) -> [Stroke] {
+  legs.filter(leg => finishes_stroke(leg)).map(leg => leg.stroke)
 }
 
 // Under a wide taboo, one detour would stray too far, so he makes as many small ones as it takes.
 pub fn walk(taboo: Taboo, stroke: Stroke) -> List<Leg> {
   claim follows(taboo, result, stroke, stroke.to)
+  claim finished_strokes(result) == [stroke] by { only_the_last_finishes(result) }
   claim result[0].ends_at_house == is_unlucky(taboo, stroke.from, stroke.to)
   claim if not is_unlucky(taboo, stroke.from, stroke.to) { result.size == 1 }
   claim terminates

@@ -1,6 +1,6 @@
 // The way that he really goes, from the first step to the last.
 import ./course { Course }
-import ./detour { Leg, is_proper, leads_to }
+import ./detour { Leg, begins_stroke, finished_strokes, finishes_stroke, is_proper, leads_to }
 import ./geometry { Point }
 import ./taboo { Taboo, is_unlucky }
 
@@ -8,9 +8,12 @@ import ./taboo { Taboo, is_unlucky }
 pub type Journey { pub readonly taboo: Taboo, pub readonly legs: List<Leg> }
   // He never moves in an unlucky direction, or strays far from the stroke that he's on.
   claim every leg in @legs { is_proper(@taboo, leg) }
-  // He never jumps, and after each night he rejoins his stroke.
+  // He never jumps, and after each night he rejoins his stroke, further along it.
   claim every i in 1..@legs.size { leads_to(@legs[i - 1], @legs[i]) }
-  claim if @legs.size > 0 { not @legs[@legs.size - 1].ends_at_house }
+  // He neither sets out nor stops partway along a stroke.
+  claim if @legs.size > 0 {
+    begins_stroke(@legs[0]) and finishes_stroke(@legs[@legs.size - 1])
+  }
   // He imposes on nobody without cause.
   claim every leg in @legs {
     if leg.ends_at_house { is_unlucky(@taboo, leg.stroke.from, leg.stroke.to) }
@@ -18,6 +21,9 @@ pub type Journey { pub readonly taboo: Taboo, pub readonly legs: List<Leg> }
 
 pub fn plan(taboo: Taboo, course: Course) -> Journey {
   claim result.taboo == taboo
+
+  // The strokes are walked in order, and once each.
+  claim finished_strokes(result.legs) == course.strokes
 
   // No stroke is given up, however inconvenient it is, and none is added.
   claim every stroke in course.strokes {
@@ -30,8 +36,10 @@ pub fn plan(taboo: Taboo, course: Course) -> Journey {
   for at, stroke in course.strokes {
     // He stands at the end of the last stroke, which is where this one starts.
     invariant if legs.last() is some(last) {
-      last.to == course.strokes[at - 1].to and not last.ends_at_house
+      last.to == course.strokes[at - 1].to and finishes_stroke(last)
     }
+
+    invariant finished_strokes(legs) == course.strokes[..at]
 
     legs.append(detour.walk(taboo, stroke))
   }

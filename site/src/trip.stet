@@ -1,4 +1,5 @@
 // All that follows from some words and a taboo.
+import ./detour { finished_strokes }
 import ./journey { Journey }
 import ./taboo { Taboo }
 import ./timetable { TimedLeg }
@@ -9,10 +10,13 @@ pub type Trip {
   pub readonly journey: Journey,
   pub readonly timetable: List<TimedLeg>,
 }
+  // He walks this layout's strokes, in order and once each.
+  claim finished_strokes(@journey.legs) == @layout.course.strokes
   claim @timetable.map(it => it.leg) == @journey.legs
 
 pub fn Trip.new(words: [Text], taboo: Taboo) -> Trip {
   claim result.journey.taboo == taboo
+  claim result.layout == typesetting.lay_out(words)
 
   layout = typesetting.lay_out(words)
   planned = journey.plan(taboo, layout.course)

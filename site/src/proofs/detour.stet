@@ -1,5 +1,5 @@
-// Why the search for detours ends, and why each detour gains ground. A stroke is cut into equal
-// pieces, at points that are rounded to whole numbers.
+// Why the search for detours ends, each detour gains ground, and a stroke is finished just once. A
+// stroke is cut into equal pieces, at points that are rounded to whole numbers.
 part of detour
 
 spec fn magnitude(number: Int) -> Int { max(number, -number) }
@@ -99,4 +99,13 @@ proof fn square_is_bounded(offset: Int, limit: Int, east: Int, south: Int) {
 
   prove sum * sum <= 4 * (east * east + south * south)
   prove offset * offset <= limit * sum * limit * sum
+}
+
+proof fn only_the_last_finishes(legs: [Leg]) {
+  require legs.size > 0 and finishes_stroke(legs[legs.size - 1])
+  require every i in 0..legs.size - 1 { not finishes_stroke(legs[i]) }
+  claim finished_strokes(legs) == [legs[legs.size - 1].stroke]
+
+  prove legs[..legs.size - 1].filter(leg => finishes_stroke(leg)).size == 0
+  prove legs == legs[..legs.size - 1] + [legs[legs.size - 1]]
 }
