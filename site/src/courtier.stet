@@ -1,7 +1,7 @@
 // Moves the courtier along his journey. The tip of his crayon is what follows the legs.
 import ./figure
-import ./scene { Key, Shape, Track, key_at, named, placed }
-import ./timetable { Span, TimedLeg }
+import ./scene { Key, Shape, Track, key_at, named, placed, runs_forward }
+import ./timetable { Span, TimedLeg, is_in_order }
 import ./trail
 
 const size = 7.6
@@ -14,6 +14,8 @@ const beside_crayon = 46.0
 const doorway_time = 90
 
 pub fn draw(timetable: [TimedLeg]) -> Shape? {
+  proved require is_in_order(timetable)
+
   end = (try timetable.last()).walk.until
   var parts: List<Shape> = [placed(beside_crayon, 0.0, [person(timetable, end)])]
   parts += crayon_in_hand(timetable)
@@ -23,6 +25,16 @@ pub fn draw(timetable: [TimedLeg]) -> Shape? {
 }
 
 fn whereabouts(timetable: [TimedLeg]) -> Track {
+  proved require is_in_order(timetable)
+  claim runs_forward(result.keys)
+
+  // He's sent to the two ends of each leg, on time, and nowhere else.
+  claim result.keys.size == 2 * timetable.size
+  claim every i, it in timetable {
+    identical(result.keys[2 * i], key_at(it.walk.from, it.leg.from))
+      and identical(result.keys[2 * i + 1], key_at(it.walk.until, it.leg.to))
+  }
+
   keys =
     timetable.flat_map(it => [key_at(it.walk.from, it.leg.from), key_at(it.walk.until, it.leg.to)])
   Track { effect: :translate, keys }
@@ -30,8 +42,14 @@ fn whereabouts(timetable: [TimedLeg]) -> Track {
 
 // He's out of sight while he's indoors.
 fn presence(timetable: [TimedLeg]) -> Track {
+  proved require is_in_order(timetable)
+  claim runs_forward(result.keys)
+
   var keys: List<Key> = [Key { time: 0, x: 1.0 }]
-  for it in timetable.filter(timed => timed.leg.ends_at_house) {
+  for at, it in timetable {
+    invariant every later in timetable[at..] { keys[keys.size - 1].time <= later.walk.from }
+
+    if not it.leg.ends_at_house { continue }
     keys.push(Key { time: it.night.from, x: 1.0 })
     keys.push(Key { time: it.night.from + doorway_time, x: 0.0 })
     keys.push(Key { time: it.night.until - doorway_time, x: 0.0 })
@@ -42,6 +60,8 @@ fn presence(timetable: [TimedLeg]) -> Track {
 }
 
 fn person(timetable: [TimedLeg], end: Int) -> Shape {
+  proved require is_in_order(timetable)
+
   var turning: List<Shape> = [
     :during(Span { from: 0, until: end }, [swinging_leg(-7.0, 30.0), swinging_leg(7.0, -30.0)]),
     scene.from_time(end, [placed(-11.0, -20.0, figure.leg()), placed(9.0, -20.0, figure.leg())]),
@@ -61,6 +81,9 @@ fn swinging_leg(hip: F64, degrees: F64) -> Shape {
 
 // He's mirrored for a leg that goes west, but doesn't turn round for one that's nearly upright.
 fn facing(timetable: [TimedLeg]) -> Track {
+  proved require is_in_order(timetable)
+  claim runs_forward(result.keys)
+
   var keys: List<Key> = [Key { time: 0, x: 1.0, y: 1.0 }], heading = 1.0
   for it in timetable {
     if F64(it.leg.to.x - it.leg.from.x) * heading > -60.0 { continue }

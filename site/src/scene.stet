@@ -34,6 +34,12 @@ pub data Key { time: Int, x: F64, y: F64 = 0.0 }
 // A value goes steadily from each key to the next. It jumps where two keys have the same time.
 pub data Track { effect: Effect, keys: List<Key>, repeats: Bool = false } where keys.size > 0
 
+// `Track.at` searches the keys by halves, and a browser ignores a track whose keys are out of
+// order.
+pub spec fn runs_forward(keys: [Key]) -> Bool {
+  every i in 1..keys.size { keys[i - 1].time <= keys[i].time }
+}
+
 pub fn Track.end(self) -> Int { @keys[@keys.size - 1].time }
 
 pub fn Track.at(self, now: Int) -> Key {

@@ -10,6 +10,22 @@ pub fn Span.has(self, time: Int) -> Bool { @from <= time < @until }
 // The night is empty unless the leg ends at a house.
 pub data TimedLeg { leg: Leg, walk: Span, night: Span }
 
+// He does one thing at a time, with no gaps. Each walk takes some time, and so does each night.
+pub spec fn is_in_order(timetable: [TimedLeg]) -> Bool {
+  (every it in timetable { is_well_timed(it) })
+    and (every i in 1..timetable.size { timetable[i].walk.from == timetable[i - 1].night.until })
+    and every later in 0..timetable.size {
+      every earlier in 0..later { timetable[earlier].night.until <= timetable[later].walk.from }
+    }
+}
+
+pub spec fn is_well_timed(it: TimedLeg) -> Bool {
+  slept = it.night.until - it.night.from
+  0 < it.walk.from < it.walk.until
+    and it.night.from == it.walk.until
+    and if it.leg.ends_at_house { 400 <= slept <= 1200 } else { slept == 0 }
+}
+
 const opening = 600
 const units_a_second = 2400
 
@@ -18,14 +34,20 @@ const least_letter_time = 3000
 
 pub fn schedule(journey: Journey) -> List<TimedLeg> {
   claim result.map(it => it.leg) == journey.legs
+  claim is_in_order(result)
 
   night_time = night_time_for(journey.nights())
   speeds = letter_speeds(journey.legs, night_time)
   var timed = List<TimedLeg>(), now = opening
   for leg in journey.legs {
+    invariant is_in_order(timed) and now > 0
+    invariant every it in timed { it.night.until <= now }
+    invariant if timed.last() is some(last) { last.night.until == now }
+
     speed = speeds.get(leg.stroke.letter) else panic("every letter has a speed")
     arrival = now + 1 + leg.from.distance_to(leg.to) * 1000 / speed
     morning = arrival + if leg.ends_at_house { night_time } else { 0 }
+    prove now < arrival
     timed.push(TimedLeg {
       leg,
       walk: Span { from: now, until: arrival },
@@ -42,6 +64,8 @@ pub fn schedule(journey: Journey) -> List<TimedLeg> {
 fn night_time_for(nights: Size) -> Int { (25_000 / max(1, nights)).clamp(400, 1200) }
 
 fn letter_speeds(legs: [Leg], night_time: Int) -> Map<Int, Int> {
+  claim every _, speed in result { speed > 0 }
+
   var distances = Map<Int, Int>(), nights = Map<Int, Int>()
   for leg in legs {
     distances.get_or_insert(leg.stroke.letter, 0) += leg.from.distance_to(leg.to)

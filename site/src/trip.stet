@@ -2,7 +2,7 @@
 import ./detour { finished_strokes }
 import ./journey { Journey }
 import ./taboo { Taboo }
-import ./timetable { TimedLeg }
+import ./timetable { TimedLeg, is_in_order }
 import ./typesetting { Layout }
 
 pub type Trip {
@@ -13,6 +13,7 @@ pub type Trip {
   // He walks this layout's strokes, in order and once each.
   claim finished_strokes(@journey.legs) == @layout.course.strokes
   claim @timetable.map(it => it.leg) == @journey.legs
+  claim is_in_order(@timetable)
 
 pub fn Trip.new(words: [Text], taboo: Taboo) -> Trip {
   claim result.journey.taboo == taboo
@@ -31,9 +32,18 @@ pub fn Trip.legs_of(self, letter: Size) -> List<TimedLeg> {
 // When he arrives at each house.
 pub fn Trip.dusks(self) -> List<Int> {
   claim result.size == @journey.legs.count(leg => leg.ends_at_house)
+  claim result == @timetable.filter(it => it.leg.ends_at_house).map(it => it.walk.until)
+  claim every later in 0..result.size {
+    every earlier in 0..later { result[earlier] < result[later] }
+  }
 
   @timetable.filter(it => it.leg.ends_at_house).map(it => it.night.from)
 }
 
 // When he takes his last step.
-pub fn Trip.end(self) -> Int { @timetable.last()?.walk.until else 0 }
+pub fn Trip.end(self) -> Int {
+  // So the finished poster has every line and every cottage.
+  claim every it in @timetable { it.night.until <= result }
+
+  @timetable.last()?.walk.until else 0
+}
