@@ -1,6 +1,7 @@
 // Moves the courtier along his journey. The tip of his crayon is what follows the legs.
 import ./figure
 import ./scene { Key, Shape, Track, key_at, named, placed, runs_forward }
+import ./tally { are_decoration, is_decoration }
 import ./timetable { Span, TimedLeg, is_in_order }
 import ./trail
 
@@ -15,6 +16,7 @@ const doorway_time = 90
 
 pub fn draw(timetable: [TimedLeg]) -> Shape? {
   proved require is_in_order(timetable)
+  claim if result is some(shape) { is_decoration(shape) }
 
   end = (try timetable.last()).walk.until
   var parts: List<Shape> = [placed(beside_crayon, 0.0, [person(timetable, end)])]
@@ -61,6 +63,7 @@ fn presence(timetable: [TimedLeg]) -> Track {
 
 fn person(timetable: [TimedLeg], end: Int) -> Shape {
   proved require is_in_order(timetable)
+  claim is_decoration(result)
 
   var turning: List<Shape> = [
     :during(Span { from: 0, until: end }, [swinging_leg(-7.0, 30.0), swinging_leg(7.0, -30.0)]),
@@ -71,6 +74,8 @@ fn person(timetable: [TimedLeg], end: Int) -> Shape {
 }
 
 fn swinging_leg(hip: F64, degrees: F64) -> Shape {
+  claim is_decoration(result)
+
   keys: List<Key> = [
     Key { time: 0, x: degrees },
     Key { time: 170, x: -degrees },
@@ -96,6 +101,8 @@ fn facing(timetable: [TimedLeg]) -> Track {
 }
 
 fn crayon_in_hand(timetable: [TimedLeg]) -> List<Shape> {
+  claim are_decoration(result)
+
   var shapes = List<Shape>(), from = 0
   for at, it in timetable {
     next = timetable.get(at + 1)

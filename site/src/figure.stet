@@ -2,11 +2,14 @@
 // feet, and is about 140 high in his hat.
 import ./crayons { black, colored, line }
 import ./scene { Group, Shape }
+import ./tally { are_decoration, is_decoration }
 
 const robe: Literal = "#1b9aa0"
 const powder: Literal = "#fffaf0"
 
 pub fn body() -> List<Shape> {
+  claim are_decoration(result)
+
   [
     colored("M-20 -27C-32 -16 -44 -10 -60 -12L-58 -1C-42 1 -26 -5 -12 -17Z", crayons.red),
     colored("M-12 -67L13 -68L30 -18C10 -14 -10 -18 -29 -15Z", robe),
@@ -32,11 +35,15 @@ pub fn body() -> List<Shape> {
 
 // It hangs from the origin, so that it can swing.
 pub fn leg() -> List<Shape> {
+  claim are_decoration(result)
+
   [line("M0 0L0 19", black, width: 3.0), colored("M-3 17C5 13 13 15 12 21L-3 22Z", black)]
 }
 
 // One hand holds the crayon, and the other a fan.
 pub fn arms() -> List<Shape> {
+  claim are_decoration(result)
+
   [
     colored("M35 -57L35 -80C46 -81 55 -73 57 -63Z", crayons.yellow, width: 1.6),
     line("M35 -57L43 -78M35 -57L52 -72", crayons.red, width: 1.4),
@@ -52,6 +59,8 @@ pub fn arms() -> List<Shape> {
 
 // Its tip is at the origin.
 pub fn crayon(color: Literal) -> Shape {
+  claim is_decoration(result)
+
   :group(Group {
     transform: "rotate(-4)",
     shapes: [

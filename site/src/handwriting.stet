@@ -5,6 +5,7 @@ import ./alphabet { letter_height }
 import ./crayons
 import ./geometry { Point }
 import ./scene { Group, Shape, number }
+import ./tally { are_decoration }
 
 // How much of a line is to the left of the place where it's written.
 pub table Anchor | part: F64 {
@@ -24,6 +25,8 @@ const path_unit = 20
 
 // `y` is the top of the capitals.
 pub fn Hand.write(self, text: Str, x: F64, y: F64, name: Literal? = none) -> Shape {
+  claim result is :group(it) and it.name == name and it.label == text and are_decoration(it.shapes)
+
   scale = @size * F64(path_unit) / F64(letter_height)
   left = x - @width_of(text) * @anchor.part
   :group(Group {

@@ -6,13 +6,18 @@ import ./diary { Caption }
 import ./handwriting { Hand }
 import ./scene { Shape, placed }
 import ./taboo { Taboo }
-import ./timetable { Span }
+import ./tally { are_decoration, holds }
+import ./timetable { Span, nights_by }
 import ./trip { Trip }
+
+part proofs/inscriptions
 
 const report_hand = Hand { size: 21.0, anchor: :middle }
 const aside_hand = Hand { size: 17.0, color: crayons.gray, anchor: :middle }
 
 pub fn heading(taboo: Taboo) -> List<Shape> {
+  claim are_decoration(result)
+
   warning = "{taboo.direction.title()} is unlucky today."
   month = "Month of the {calendar.month_of(taboo.direction)}, in a calendar that we made up"
   [
@@ -24,6 +29,8 @@ pub fn heading(taboo: Taboo) -> List<Shape> {
 
 // Each letter's caption shows while he's walking it.
 pub fn captions(trip: Trip) -> List<Shape> {
+  claim are_decoration(result)
+
   var shapes = diary.entries(trip).map(entry => Shape.during(entry.span, lines_of(entry.caption())))
   shapes.push(scene.from_time(trip.end(), lines_of(diary.last_word(trip))))
   shapes
@@ -38,15 +45,33 @@ fn lines_of(caption: Caption) -> List<Shape> {
 
 // The total goes up at the very moment when each cottage appears.
 pub fn nights_total(trip: Trip) -> List<Shape> {
+  claim every now in 0..scene.forever { holds(result, trip, now, houses: 0, totals: 1) }
+
   label = Hand { size: 20.0, color: crayons.midnight, anchor: :end }
   figure = Hand { size: 32.0, color: crayons.crimson }
   dusks = trip.dusks()
 
   var shapes: List<Shape> = [label.write("Nights in other people's houses:", 765.0, 854.0)]
   for nights in 0..=dusks.size {
+    invariant every now in 0..scene.forever {
+      holds(
+        shapes,
+        trip,
+        now,
+        houses: 0,
+        totals: if nights_by(trip.timetable, now) < nights { 1 } else { 0 },
+      )
+    }
+
     span = Span {
       from: if nights == 0 { 0 } else { dusks[nights - 1] },
       until: dusks.get(nights) else scene.forever,
+    }
+
+    prove every now in 0..scene.forever {
+      span.has(now) == (nights == nights_by(trip.timetable, now))
+    } by {
+      past_ones_come_first(dusks, now)
     }
 
     shapes.push(:during(span, [figure.write("{nights}", 782.0, 844.0, name: "nights")]))

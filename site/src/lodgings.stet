@@ -1,9 +1,12 @@
 // The cottages, and the nights that he spends in them.
 import random
 import ./crayons
-import ./plots
+import ./plots { Plot }
 import ./scene { Group, Key, Shape, Track, named, number, placed }
-import ./timetable { Span, TimedLeg }
+import ./tally { Sight, count, count_in, is_decoration }
+import ./timetable { Span, TimedLeg, nights_by }
+
+part proofs/lodgings
 
 const roof_colors = [crayons.brown, "#b5431f", "#3f5d6b", "#c98a17"]
 const wall_colors: [Literal; 3] = ["#fff1b8", "#fffdf6", "#ffdfc4"]
@@ -11,19 +14,40 @@ const wall_colors: [Literal; 3] = ["#fff1b8", "#fffdf6", "#ffdfc4"]
 // Each cottage appears as he arrives at it, and stays.
 pub fn cottages(timetable: [TimedLeg]) -> List<Shape> {
   claim result.size == timetable.count(it => it.leg.ends_at_house)
+  claim every now in 0..scene.forever {
+    every sight: Sight {
+      count(result, sight, now) == if sight is :house { nights_by(timetable, now) } else { 0 }
+    }
+  }
 
   arrivals = timetable.filter(it => it.leg.ends_at_house)
   letter_count = Set.of(timetable.map(it => it.leg.stroke.letter)).size
   sites = plots.survey(arrivals.map(it => it.leg.to), letter_count)
-  List.filled_by(arrivals.size, i => {
-    (middle, scale) = (sites[i].middle, F64(sites[i].width) / 36.0)
-    house = placed(F64(middle.x), F64(middle.y), [cottage(i)], scale: scale, name: "house")
-    scene.from_time(arrivals[i].night.from, [house])
-  })
+  houses = List.filled_by(arrivals.size, i => house_on(sites[i], arrivals[i].night.from, i))
+  prove every now in 0..scene.forever {
+    every sight: Sight {
+      count(houses, sight, now)
+        == if sight is :house { arrivals.count(it => it.night.from <= now) } else { 0 }
+    }
+  } by {
+    houses_add_up(houses, arrivals, now)
+  }
+
+  houses
+}
+
+fn house_on(plot: Plot, dusk: Int, seed: Int) -> Shape {
+  claim is_house_from(dusk, result)
+
+  (middle, scale) = (plot.middle, F64(plot.width) / 36.0)
+  house = placed(F64(middle.x), F64(middle.y), [cottage(seed)], scale: scale, name: "house")
+  scene.from_time(dusk, [house])
 }
 
 // It's about 36 across, and no two lean the same way.
 fn cottage(seed: Int) -> Shape {
+  claim is_decoration(result)
+
   var builder = random.new(seed)
   (peak, sag) = (builder.between(-7, 7), builder.between(-2, 3))
   lean = builder.between(5, 14) * if builder.chance(0.5) { 1 } else { -1 }
@@ -42,6 +66,8 @@ fn cottage(seed: Int) -> Shape {
 
 // Night only falls where he is, as a scribble behind that cottage.
 pub fn darkness(timetable: [TimedLeg]) -> Shape {
+  claim is_decoration(result)
+
   for_each_night(timetable, "night", _ => [
     crayons.line(dark_scribble, crayons.midnight, width: 11.0),
     crayons.line(stars, crayons.yellow),
@@ -49,6 +75,8 @@ pub fn darkness(timetable: [TimedLeg]) -> Shape {
 }
 
 pub fn moons(timetable: [TimedLeg]) -> Shape {
+  claim is_decoration(result)
+
   for_each_night(timetable, "moon", night => {
     // It rises in the east, and sets in the west.
     keys: List<Key> = [Key { time: night.from, x: 85.0 }, Key { time: night.until, x: -85.0 }]

@@ -12,7 +12,18 @@ const sidesteps = [
   (0, 0), (0, -75), (75, 0), (0, 75), (-75, 0), (53, -53), (53, 53), (-53, 53), (-53, -53),
 ]
 
+// This is less than half the width of the smallest cottage.
+pub spec fn is_sidestep(elbow: Point, middle: Point) -> Bool {
+  (east, south) = (middle.x - elbow.x, middle.y - elbow.y)
+  east * east + south * south < 80 * 80
+}
+
 pub fn survey(elbows: [Point], letter_count: Size) -> List<Plot> {
+  // Each elbow gets a cottage that's large enough to see, and that covers it.
+  claim result.size == elbows.size
+  claim every plot in result { 160 <= plot.width <= 300 }
+  claim every i, plot in result { is_sidestep(elbows[i], plot.middle) }
+
   // The more cottages there are to a letter, the smaller they all are, or they'd bury the words.
   widest = (360 - 30 * elbows.size / max(1, letter_count)).clamp(least_width, most_width)
   var middles: List<Point> = elbows

@@ -5,8 +5,12 @@ import ./inscriptions
 import ./lodgings
 import ./scene { Shape, placed }
 import ./scenery
+import ./tally { are_decoration, holds, is_decoration }
+import ./timetable { nights_by }
 import ./trail
 import ./trip { Trip }
+
+part proofs/poster
 
 pub const width = 1200
 pub const height = 900
@@ -24,13 +28,22 @@ const room_on_right = 1350
 const headroom = 1550
 
 pub fn compose(trip: Trip) -> List<Shape> {
+  // At every moment there's a house for each night so far, and just one total, which counts them.
+  // No wax, streak or footprint points the unlucky way.
+  claim every now in 0..scene.forever {
+    holds(result, trip, now, houses: nights_by(trip.timetable, now), totals: 1)
+  }
+
   var shapes: List<Shape> = [sheet(crayons.paper)]
+  prove are_decoration(scenery.backdrop)
   shapes += scenery.backdrop
   shapes += inscriptions.heading(trip.journey.taboo)
   shapes += inscriptions.captions(trip)
-  shapes += inscriptions.nights_total(trip)
-  shapes.push(field(trip))
-  shapes.push(sheet("url(#tooth)"))
+  (totals, walk, tooth) = (inscriptions.nights_total(trip), field(trip), sheet("url(#tooth)"))
+  proof layers_add_up(trip, shapes, totals, walk, tooth)
+  shapes += totals
+  shapes.push(walk)
+  shapes.push(tooth)
   shapes
 }
 
@@ -39,6 +52,8 @@ pub fn sheet(fill: Literal) -> Shape {
 }
 
 fn field(trip: Trip) -> Shape {
+  claim has_only_houses([result], trip)
+
   across = F64(trip.layout.width + room_on_left + room_on_right)
   down = F64(max(1, trip.layout.height))
   fitting_scale = min(field_width / across, field_height / down)
@@ -49,13 +64,17 @@ fn field(trip: Trip) -> Shape {
 
 // The journey's layers, from back to front.
 fn ground(trip: Trip) -> List<Shape> {
+  claim has_only_houses(result, trip)
+
   var shapes: List<Shape> = [
     trail.pencil_guide(trip.layout.course),
     trail.footprints(trip.timetable),
     lodgings.darkness(trip.timetable),
   ]
   shapes += trail.wax(trip.timetable)
+  prove every now in 0..scene.forever { holds(shapes, trip, now, houses: 0, totals: 0) }
   shapes += lodgings.cottages(trip.timetable)
+  prove has_only_houses(shapes, trip)
   shapes.push(lodgings.moons(trip.timetable))
   if courtier.draw(trip.timetable) is some(walker) { shapes.push(walker) }
   shapes

@@ -26,6 +26,11 @@ pub spec fn is_well_timed(it: TimedLeg) -> Bool {
     and if it.leg.ends_at_house { 400 <= slept <= 1200 } else { slept == 0 }
 }
 
+// How many houses he has arrived at by this time.
+pub spec fn nights_by(timetable: [TimedLeg], now: Int) -> Int {
+  timetable.count(it => it.leg.ends_at_house and it.night.from <= now)
+}
+
 const opening = 600
 const units_a_second = 2400
 

@@ -2,6 +2,8 @@
 import ./course { Course }
 import ./crayons
 import ./scene { Line, Paint, Shape, named }
+import ./taboo { is_unlucky }
+import ./tally { Sight, count, is_decoration }
 import ./timetable { TimedLeg }
 
 // He takes the next crayon for each letter.
@@ -18,13 +20,28 @@ pub fn color_of(letter: Size) -> Literal { colors[letter % colors.size] }
 
 // The letters as they were meant to be, faintly, in pencil.
 pub fn pencil_guide(course: Course) -> Shape {
+  claim is_decoration(result)
+
   pieces = course.strokes
     .filter(it => it.is_drawn)
     .map(it => "M{it.from.x} {it.from.y}L{it.to.x} {it.to.y}")
   named("guide", [crayons.line(pieces.join(""), crayons.pencil, width: 20.0)])
 }
 
+// There's nothing here to count, except unlucky marks under a taboo that his own legs would break.
+pub spec fn is_blameless(shapes: [Shape], timetable: [TimedLeg]) -> Bool {
+  every now: Int {
+    every sight: Sight {
+      count(shapes, sight, now) == 0
+        or (sight is :unlucky_mark(taboo)
+          and any it in timetable { is_unlucky(taboo, it.leg.from, it.leg.to) })
+    }
+  }
+}
+
 pub fn footprints(timetable: [TimedLeg]) -> Shape {
+  claim is_blameless([result], timetable)
+
   paint = Paint { stroke: "#b39b78", width: 26.0 }
   carried = timetable.filter(it => not it.leg.stroke.is_drawn)
   named("footprints", carried.map(it => Shape.line(Line {
@@ -34,6 +51,8 @@ pub fn footprints(timetable: [TimedLeg]) -> Shape {
 }
 
 pub fn wax(timetable: [TimedLeg]) -> List<Shape> {
+  claim is_blameless(result, timetable)
+
   drawn = timetable.filter(it => it.leg.stroke.is_drawn)
   lines =
     drawn.map(it => line_for(it, Paint { stroke: color_of(it.leg.stroke.letter), width: 100.0 }))

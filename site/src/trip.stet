@@ -2,7 +2,7 @@
 import ./detour { finished_strokes }
 import ./journey { Journey }
 import ./taboo { Taboo }
-import ./timetable { TimedLeg, is_in_order }
+import ./timetable { TimedLeg, is_in_order, nights_by }
 import ./typesetting { Layout }
 
 pub type Trip {
@@ -33,6 +33,10 @@ pub fn Trip.legs_of(self, letter: Size) -> List<TimedLeg> {
 pub fn Trip.dusks(self) -> List<Int> {
   claim result.size == @journey.legs.count(leg => leg.ends_at_house)
   claim result == @timetable.filter(it => it.leg.ends_at_house).map(it => it.walk.until)
+  claim every now: Int {
+    result.count(dusk => dusk <= now) == nights_by(@timetable, now)
+  }
+
   claim every later in 0..result.size {
     every earlier in 0..later { result[earlier] < result[later] }
   }
@@ -44,6 +48,7 @@ pub fn Trip.dusks(self) -> List<Int> {
 pub fn Trip.end(self) -> Int {
   // So the finished poster has every line and every cottage.
   claim every it in @timetable { it.night.until <= result }
+  claim nights_by(@timetable, result) == @journey.legs.count(leg => leg.ends_at_house)
 
   @timetable.last()?.walk.until else 0
 }
