@@ -80,7 +80,7 @@ test "the poster names the taboo, and admits that its calendar is invented" {
   expect numbers_at(tab, ".poster .wedge", "transform") == [45.0]
 }
 
-test "no wax and no footprints go an unlucky way, within a letter, between two or between lines" {
+test "no wax, streak or footprint goes an unlucky way, within a letter, between two or between lines" {
   set_time_limit(120s)
   (point, breadth) = (each(0..8), each(0, 2, 4))
   tab = open_page()
@@ -88,7 +88,7 @@ test "no wax and no footprints go an unlucky way, within a letter, between two o
   tab.click(Direction.all[point].name)
   tab.type("Width of the taboo", "{breadth}")
 
-  for layer in [".poster .wax", ".poster .footprints"] {
+  for layer in [".poster .wax", ".poster .streaks", ".poster .footprints"] {
     count = tab.count(css("{layer} path"))
     expect count > 10
     for n in 1..=count {

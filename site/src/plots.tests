@@ -1,4 +1,6 @@
-import ./taboo { Breadth, Direction, Taboo }
+import ./message
+import ./samples { all_taboos, random_words, walkable_characters }
+import ./taboo { Taboo }
 import ./trip { Trip }
 
 test "a cottage with room stands square on its elbow, and close neighbors both shrink" {
@@ -13,10 +15,8 @@ test "many cottages to a letter are smaller, even if each has room" {
   expect survey(elbows, 1).all(it => it.width == 210)
 }
 
-test "under every taboo, each cottage covers its elbow and none hides another" {
-  taboo = Taboo { direction: Direction.all[each(0..8)], breadth: Breadth.all[each(0..5)] }
-  text = each("THE QUICK BROWN FOX JUMPS OVER A LAZY DOG", `0123456789 .,:;!?'"-+=/()<>&#@`)
-  walked = Trip(text.words().list().map(it => "{it}"), taboo)
+fn expect_room_for_all(words: [Text], taboo: Taboo) {
+  walked = Trip(words, taboo)
   elbows = walked.journey.houses()
   plots = survey(elbows, walked.layout.letters.size)
   expect plots.size == elbows.size
@@ -26,4 +26,22 @@ test "under every taboo, each cottage covers its elbow and none hides another" {
       expect plot.middle.distance_to(other.middle) > max(plot.width, other.width) / 2
     }
   }
+}
+
+test "under every taboo, each cottage covers its elbow and none hides another" {
+  text = each("THE QUICK BROWN FOX JUMPS OVER A LAZY DOG", `0123456789 .,:;!?'"-+=/()<>&#@`)
+  expect_room_for_all(text.words().list().map(it => "{it}"), each(all_taboos()))
+}
+
+// A letter's tilt depends on its place in the message, and decides where its elbows are.
+test "no cottage hides another, for any character at any place in a message" {
+  set_time_limit(120s)
+  taboo = each(all_taboos())
+  for character in walkable_characters() {
+    expect_room_for_all([character.repeat(message.most_letters)], taboo)
+  }
+}
+
+test "no cottage hides another, whatever the message" (seed: Int, taboo: Taboo) {
+  expect_room_for_all(random_words(seed), taboo)
 }

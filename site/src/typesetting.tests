@@ -1,5 +1,7 @@
+import ./detour
 import ./message { Message }
-import ./taboo { Breadth, Direction, Taboo }
+import ./samples { all_taboos, random_words, walkable_characters }
+import ./taboo { Taboo }
 import ./trip { Trip }
 
 test "words are broken into the lines that let them be largest" {
@@ -18,8 +20,7 @@ test "he walks up to a T, lifts the crayon between its strokes, and steps aside"
   expect strokes.map(it => it.is_drawn) == [false, true, false, true, false]
 }
 
-test "every stroke of every letter is drawn, in order and in its own shape" (typed: Text) {
-  words = Message(typed + " quick").words
+fn expect_every_stroke(words: [Text]) {
   layout = lay_out(words)
   expect layout.letters == words.join("").chars.list()
 
@@ -38,6 +39,14 @@ test "every stroke of every letter is drawn, in order and in its own shape" (typ
   }
 }
 
+test "every stroke of every letter is drawn, in order and in its own shape" (
+  typed: Text,
+  seed: Int,
+) {
+  expect_every_stroke(Message(typed + " quick").words)
+  expect_every_stroke(random_words(seed))
+}
+
 test "each letter is clear to the right of the one before, or below it" (typed: Text) {
   drawn = lay_out(Message("Wim " + typed).words).course.strokes.filter(it => it.is_drawn)
   for a in drawn {
@@ -47,13 +56,39 @@ test "each letter is clear to the right of the one before, or below it" (typed: 
   }
 }
 
-test "he doesn't come to rest in front of a house, where it couldn't be counted" {
-  taboo = Taboo { direction: Direction.all[each(0..8)], breadth: Breadth.all[each(0..5)] }
-  for letter in "ABCDEFGHIJKLMNOPQRSTUVWXYZ0123456789.!?'".chars {
-    walked = Trip(["{letter}"], taboo)
-    end = walked.layout.course.end
+// He and his crayon fill the space above his feet, from a little west of the crayon's tip.
+fn is_beside_or_below(house: Point, feet: Point) -> Bool {
+  house.x < feet.x - 150 or house.y > feet.y
+}
 
-    // He and his crayon fill the space above his feet, from a little west of the crayon's tip.
-    expect walked.journey.houses().all(it => it.x < end.x - 150 or it.y > end.y)
+test "he doesn't come to rest in front of a house, where it couldn't be counted" {
+  taboo = each(all_taboos())
+  for character in walkable_characters() {
+    walked = Trip([character], taboo)
+    expect walked.journey.houses().all(it => is_beside_or_below(it, walked.layout.course.end))
   }
+}
+
+// The top of his crayon is about 1,220 above his feet, just short of the lane between two lines.
+fn is_clear_of(house: Point, feet: Point) -> Bool {
+  is_beside_or_below(house, feet) or house.y < feet.y - 1300
+}
+
+// A letter's tilt depends on its place in the message.
+test "he rests clear of the last letter's houses, whichever it is and wherever it comes" {
+  set_time_limit(120s)
+  character = each(walkable_characters())
+  for size in 1..=message.most_letters {
+    laid = lay_out([character.repeat(size)]).course
+    last_strokes = laid.strokes.filter(it => it.letter == size - 1)
+    for taboo in all_taboos() {
+      legs = last_strokes.flat_map(it => detour.walk(taboo, it))
+      expect legs.all(leg => not leg.ends_at_house or is_clear_of(leg.to, laid.end))
+    }
+  }
+}
+
+test "he rests clear of the houses on the lines above too" (seed: Int, taboo: Taboo) {
+  walked = Trip(random_words(seed), taboo)
+  expect walked.journey.houses().all(it => is_clear_of(it, walked.layout.course.end))
 }

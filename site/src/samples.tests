@@ -1,0 +1,29 @@
+// Messages and taboos for the tests to try. Generated text is mostly short, and much of it can't be
+// walked, so these are made from the characters that he knows.
+import random
+import ./message { Message }
+import ./taboo { Breadth, Direction, Taboo }
+
+pub fn all_taboos() -> List<Taboo> {
+  Direction.all.flat_map(direction => Breadth.all.map(breadth => Taboo { direction, breadth }))
+}
+
+// This asks Message, so that a character which is added to the alphabet is tried too.
+pub fn walkable_characters() -> List<Text> {
+  List.filled_by(128, code => "{Char(u8(code))}").filter(it => Message(it).words == [it])
+}
+
+// Up to the longest message that he'll walk, in anything from one word to a word for each letter.
+pub fn random_words(seed: Int) -> List<Text> {
+  characters = walkable_characters()
+  var dice = random.new(seed), typed = ""
+  word_size = [1, 3, 5, 8, 100][dice.below(5)]
+  for _ in 0..=dice.below(56) {
+    typed += characters[dice.below(characters.size)]
+    if dice.below(word_size) == 0 { typed += " " }
+  }
+
+  Message(typed).words
+}
+
+expect all_taboos().size == 40 and walkable_characters().size >= 55
