@@ -1,0 +1,168 @@
+// These save a poster, play it, and measure what's on the paper against the brief's rules.
+import ./alphabet { glyph_of }
+import ./geometry { Point }
+import ./player { Mark, Player, Spot }
+import ./reading { degrees_off, numbers_in }
+import ./samples { all_taboos, random_words }
+import ./svg_file
+import ./taboo { Taboo }
+
+// It's held for seven seconds, and fades for half of one.
+const hold = 7000
+const pause = 7500
+
+fn play(walked: Trip) -> Player { Player(svg_file.write("", compose(walked), walked.end())) }
+
+// Each taboo gets a message of its own.
+fn sample_trip(number: Int) -> Trip { Trip(random_words(number), all_taboos()[number]) }
+
+fn layer(marks: [Mark], class: Str) -> List<Mark> { marks.filter(it => it.class == class) }
+
+// The corners of each cottage that's on show.
+fn houses_in(marks: [Mark]) -> List<List<Spot>> {
+  var houses = Map<Int, List<Spot>>()
+  for mark in layer(marks, "house") {
+    expect mark.opacity == 1.0
+    houses.get_or_insert(mark.owner, []).append(mark.corners())
+  }
+
+  houses.values()
+}
+
+// Reads the figure at the bottom from its strokes. Each digit is moved a little, so it's known by
+// the steps between its corners, which are in fiftieths of its height.
+fn total_in(marks: [Mark]) -> Int {
+  [figure] = layer(marks, "nights") else panic("there should be just one total")
+  expect figure.opacity == 1.0
+    and figure.corners().all(it => 0.0 < it.x < 1200.0 and 830.0 < it.y < 900.0)
+  expect figure.matrix.d * 50.0 > 20.0
+
+  numbers = numbers_in(figure.outline)
+  var total = 0, at = 0
+  while at < numbers.size {
+    digit = digit_corners.find_where(it => traces(numbers[at..], it)) else panic("it isn't a digit")
+    total = total * 10 + digit
+    at += 2 * digit_corners[digit].size
+  }
+
+  total
+}
+
+const digit_corners: List<List<Point>> =
+  "0123456789".chars.list().map(it => glyph_of(it).runs.flat_map(run => run))
+
+fn traces(numbers: [F64], corners: [Point]) -> Bool {
+  if numbers.size < 2 * corners.size { return false }
+  for i, corner in corners {
+    drawn = Spot { x: numbers[2 * i] - numbers[0], y: numbers[2 * i + 1] - numbers[1] }
+    meant = Spot { x: F64(corner.x - corners[0].x) / 20.0, y: F64(corner.y - corners[0].y) / 20.0 }
+    if drawn.distance_to(meant) > 2.5 { return false }
+  }
+
+  true
+}
+
+test "the finished poster has a whole mark for every leg, and none of them is unlucky" {
+  walked = sample_trip(each(0..40))
+  (film, taboo, end) = (play(walked), walked.journey.taboo, walked.end())
+  for marks in [film.still(), film.at(end + 1), film.at(end + pause + end + hold - 1)] {
+    for class in ["wax", "streaks", "footprints"] {
+      legs = walked.journey.legs.filter(it => it.stroke.is_drawn == (class != "footprints"))
+      lines = layer(marks, class)
+      expect lines.size == legs.size
+      for i, line in lines {
+        [from, to] = line.corners() else panic("a line has two ends")
+        expect degrees_off(45 * Int(taboo.direction), to.x - from.x, to.y - from.y)
+          > F64(taboo.breadth.degrees) / 2.0
+        expect line.opacity == 1.0 and line.stroke_width > 20.0
+        expect line.stroke != "none" and line.stroke != crayons.paper
+
+        // A streak is off the middle of its wax, but still inside it.
+        slack = if class == "streaks" { 32.0 * unit_of(marks) } else { 0.0 }
+        expect from.distance_to(on_paper(marks, legs[i].from)) <= slack
+        expect to.distance_to(on_paper(marks, legs[i].to)) <= slack
+      }
+    }
+
+    expect total_in(marks) == walked.journey.nights()
+    expect houses_in(marks).size == walked.journey.nights()
+  }
+}
+
+// The pencil guide shows where the ground is on the paper.
+fn on_paper(marks: [Mark], point: Point) -> Spot {
+  guide = marks.first_where(it => it.class == "guide") else panic("there's no guide")
+  guide.matrix.place(F64(point.x), F64(point.y))
+}
+
+// How long one of the ground's units is on the paper.
+fn unit_of(marks: [Mark]) -> F64 {
+  on_paper(marks, Point { x: 0, y: 0 }).distance_to(on_paper(marks, Point { x: 1, y: 0 }))
+}
+
+test "each time round, the trail grows from under his feet, and the total counts the houses" {
+  walked = Trip(["WE", "EAT", "LATE"], Taboo { direction: each(:south, :west), breadth: :prudent })
+  film = play(walked)
+  start = each(0, 1, 50) * (walked.end() + pause)
+  var nights = 0
+  for at, it in walked.timetable {
+    time = (2 * it.walk.from + it.walk.until) / 3
+    marks = film.at(start + time)
+    expect layer(marks, "wax").size + layer(marks, "footprints").size == at + 1
+    expect total_in(marks) == nights and houses_in(marks).size == nights
+
+    due = on_paper(
+      marks,
+      it.leg.from.toward(it.leg.to, time - it.walk.from, it.walk.until - it.walk.from),
+    )
+    newest = layer(marks, if it.leg.stroke.is_drawn { "wax" } else { "footprints" }).last()
+      else panic("there's no trail")
+    expect newest.corners()[1].distance_to(due) < 0.5
+    expect crayon_tip(marks).distance_to(due) < 0.5
+
+    if it.leg.ends_at_house {
+      nights += 1
+      asleep = film.at(start + (it.night.from + it.night.until) / 2)
+      expect total_in(asleep) == nights and houses_in(asleep).size == nights
+      expect layer(asleep, "courtier").is_empty() and not layer(asleep, "moon").is_empty()
+    }
+  }
+
+  expect nights >= 10
+}
+
+// The crayon is the tallest part of him. Its outline begins and ends on each side of its tip.
+fn crayon_tip(marks: [Mark]) -> Spot {
+  straight =
+    layer(marks, "courtier").filter(it => it.outline.bytes.all(c => c is not ('a'..='z' | 'C')))
+  crayon = straight.map(it => it.corners()).max_by(it => bounds_of(it).height())
+    else panic("he isn't there")
+  bounds_of([crayon[0], crayon[crayon.size - 1]]).middle()
+}
+
+type Bounds { left: F64, top: F64, right: F64, bottom: F64 }
+
+fn bounds_of(spots: [Spot]) -> Bounds {
+  (xs, ys) = (spots.map(it => it.x).sorted(), spots.map(it => it.y).sorted())
+  Bounds { left: xs[0], top: ys[0], right: xs[xs.size - 1], bottom: ys[ys.size - 1] }
+}
+
+fn Bounds.height(self) -> F64 { @bottom - @top }
+
+fn Bounds.middle(self) -> Spot {
+  Spot { x: (@left + @right) / 2.0, y: (@top + @bottom) / 2.0 }
+}
+
+test "a saved poster holds for seven seconds, fades, and begins again on a clean sheet" {
+  walked = Trip(["LET"], Taboo {})
+  (film, end) = (play(walked), walked.end())
+  expect film.at(end + 1) == film.still() and film.at(end + hold - 1) == film.still()
+
+  curtain = film.at(end + hold + 250).last() else panic("nothing shows")
+  expect curtain.outline == "M0 0H1200V900H0Z" and curtain.fill == crayons.paper
+  expect 0.49 < curtain.opacity < 0.51
+
+  clean = film.at(end + pause)
+  expect clean.all(it => it.class is not ("wax" | "streaks" | "footprints" | "house"))
+  expect total_in(clean) == 0 and clean.map(it => it.outline) == film.at(0).map(it => it.outline)
+}
