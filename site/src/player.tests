@@ -22,9 +22,12 @@ pub data Mark {
   matrix: Matrix = Matrix {},
 }
 
-// The points that the outline names. This is only for one that's made of absolute lines and curves.
+// Whether the outline is made of just absolute lines and curves.
+pub fn Mark.has_corners(self) -> Bool { @outline.bytes.all(it => "MLCZ -.0123456789".has(it)) }
+
+// The points that the outline names, including a curve's control points.
 pub fn Mark.corners(self) -> List<Spot> {
-  require @outline.bytes.all(it => "MLCZ -.0123456789".has(it))
+  require @has_corners()
 
   numbers_in(@outline).chunks(2).map(it => @matrix.place(it[0], it[1]))
 }

@@ -19,7 +19,7 @@ pub spec fn is_sidestep(elbow: Point, middle: Point) -> Bool {
 }
 
 pub fn survey(elbows: [Point], letter_count: Size) -> List<Plot> {
-  // Each elbow gets a cottage that's large enough to see, and that covers it.
+  // Each elbow gets a plot that's large enough to see, and that covers it.
   claim result.size == elbows.size
   claim every plot in result { 160 <= plot.width <= 300 }
   claim every i, plot in result { is_sidestep(elbows[i], plot.middle) }

@@ -1,11 +1,12 @@
 // These save a poster, play it, and measure what's on the paper against the brief's rules.
 import ./alphabet { glyph_of }
 import ./geometry { Point }
+import ./message { Message }
 import ./player { Mark, Player, Spot }
 import ./reading { degrees_off, numbers_in }
-import ./samples { all_taboos, random_words }
+import ./samples { all_taboos, random_words, walkable_characters }
 import ./svg_file
-import ./taboo { Taboo }
+import ./taboo { Direction, Taboo }
 
 // It's held for seven seconds, and fades for half of one.
 const hold = 7000
@@ -133,10 +134,8 @@ test "each time round, the trail grows from under his feet, and the total counts
 
 // The crayon is the tallest part of him. Its outline begins and ends on each side of its tip.
 fn crayon_tip(marks: [Mark]) -> Spot {
-  straight =
-    layer(marks, "courtier").filter(it => it.outline.bytes.all(c => c is not ('a'..='z' | 'C')))
-  crayon = straight.map(it => it.corners()).max_by(it => bounds_of(it).height())
-    else panic("he isn't there")
+  parts = layer(marks, "courtier").filter(it => it.has_corners()).map(it => it.corners())
+  crayon = parts.max_by(it => bounds_of(it).height()) else panic("he isn't there")
   bounds_of([crayon[0], crayon[crayon.size - 1]]).middle()
 }
 
@@ -147,10 +146,16 @@ fn bounds_of(spots: [Spot]) -> Bounds {
   Bounds { left: xs[0], top: ys[0], right: xs[xs.size - 1], bottom: ys[ys.size - 1] }
 }
 
+fn Bounds.has(self, spot: Spot) -> Bool { @left < spot.x < @right and @top < spot.y < @bottom }
+fn Bounds.width(self) -> F64 { @right - @left }
 fn Bounds.height(self) -> F64 { @bottom - @top }
 
 fn Bounds.middle(self) -> Spot {
   Spot { x: (@left + @right) / 2.0, y: (@top + @bottom) / 2.0 }
+}
+
+fn Bounds.distance_to(self, spot: Spot) -> F64 {
+  spot.distance_to(Spot { x: spot.x.clamp(@left, @right), y: spot.y.clamp(@top, @bottom) })
 }
 
 test "a saved poster holds for seven seconds, fades, and begins again on a clean sheet" {
@@ -165,4 +170,74 @@ test "a saved poster holds for seven seconds, fades, and begins again on a clean
   clean = film.at(end + pause)
   expect clean.all(it => it.class is not ("wax" | "streaks" | "footprints" | "house"))
   expect total_in(clean) == 0 and clean.map(it => it.outline) == film.at(0).map(it => it.outline)
+}
+
+// Between the heading and the grass's lower edge.
+const meadow = Bounds { left: 0.0, top: 146.0, right: 1200.0, bottom: 755.0 }
+
+// The messages that are the widest, the tallest and the longest to walk.
+fn extreme_trips() -> List<Trip> {
+  ["W".repeat(48), "W ".repeat(48), "WWWWWWW ".repeat(7), "#".repeat(48), "."].flat_map(text => {
+    [Direction.south, :east].map(direction => Trip(Message(text).words, Taboo {
+      direction,
+      breadth: :insufferable,
+    }))
+  })
+}
+
+fn expect_countable_cottages(walked: Trip) {
+  marks = play(walked).still()
+  (houses, elbows) = (houses_in(marks).map(it => bounds_of(it)), walked.journey.houses())
+  parts_of_him =
+    layer(marks, "courtier").filter(it => it.has_corners()).map(it => bounds_of(it.corners()))
+  letter_height = 1000.0 * unit_of(marks)
+  expect houses.size == elbows.size and parts_of_him.size > 10
+  for i, house in houses {
+    for size in [house.width(), house.height()] {
+      expect size > 6.0 and 0.14 < size / letter_height < 0.4
+    }
+
+    // One that steps north may just miss the elbow's very point, but the wax is 100 wide.
+    expect house.distance_to(on_paper(marks, elbows[i])) < 20.0 * unit_of(marks)
+    expect meadow.has(house.middle())
+    expect not parts_of_him.any(it => it.has(house.middle()))
+    expect houses.count(it => it.middle().distance_to(house.middle()) < house.width() * 0.4) == 1
+  }
+
+  // The wax is behind the cottages, and nothing is in front but him and the paper's grain.
+  if marks.find_where(it => it.class == "house") is some(first) {
+    expect marks[first..].all(it => it.class is "house" | "courtier" or it.fill == "url(#tooth)")
+  }
+}
+
+test "every cottage that's counted can be seen, on its own elbow" {
+  expect_countable_cottages(sample_trip(each(0..40)))
+}
+
+test "the cottages can be seen on the most crowded posters too" {
+  for walked in extreme_trips() { expect_countable_cottages(walked) }
+}
+
+test "the words fit the meadow, and there's one caption at a time, which fits the paper" {
+  set_time_limit(120s)
+  for walked in extreme_trips() + [sample_trip(14), sample_trip(34)] {
+    film = play(walked)
+    expect layer(film.still(), "wax").flat_map(it => it.corners()).all(it => meadow.has(it))
+    for eighth in 0..=8 {
+      captions = film.at(walked.end() * eighth / 8 + 1).filter(it => it.class is "report" | "aside")
+      expect captions.map(it => it.class) == ["report", "aside"]
+      expect captions.flat_map(it => it.corners()).all(it => 0.0 < it.x < 1200.0)
+    }
+  }
+}
+
+// The claims about the picture stop at `scene.forever`. And a key's time is saved in millionths of
+// the film, so past 2,000 seconds a line could flash whole before it grows.
+test "even the longest walks are over in half an hour" {
+  taboo = each(all_taboos())
+  for character in walkable_characters() {
+    expect Trip(List.filled(message.most_letters, character), taboo).end()
+      < 1_800_000
+      < scene.forever
+  }
 }
