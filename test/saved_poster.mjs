@@ -1,0 +1,138 @@
+#!/usr/bin/env node
+// Saves a poster from the built page, and plays the file in Chromium. At each moment that's tried,
+// it has to show the same marks as the page, in the same places. site/src/poster.tests holds saved
+// posters to the brief's rules with a player of its own, so this ties that to a real browser, and
+// to the page.
+import assert from "node:assert/strict";
+import { once } from "node:events";
+import { existsSync, mkdtempSync, readFileSync, rmSync } from "node:fs";
+import { createServer } from "node:http";
+import { tmpdir } from "node:os";
+import { extname, join } from "node:path";
+import { setTimeout as sleep } from "node:timers/promises";
+import { pathToFileURL } from "node:url";
+import { startChromium } from "./chromium.mjs";
+
+// The finished poster is held for seven seconds, and fades for half of one.
+const hold = 7000;
+const pause = 7500;
+
+// This runs in a tab. It lists the paths on show, with three points of each on the paper.
+function marksOnShow() {
+  const poster = document.querySelector(".poster") ?? document.documentElement;
+  const toPaper = poster.getScreenCTM().inverse();
+  return [...poster.querySelectorAll("path:not(pattern *)")].flatMap((path) => {
+    let opacity = 1;
+    for (let element = path; element !== poster; element = element.parentElement) {
+      const style = getComputedStyle(element);
+      opacity *= style.display === "none" || style.visibility !== "visible" ? 0 : style.opacity;
+    }
+
+    if (opacity === 0) return [];
+    const { stroke, strokeWidth, strokeDasharray, strokeLinecap, fill } = getComputedStyle(path);
+    const layer = path.closest("g[class]")?.getAttribute("class");
+    const matrix = toPaper.multiply(path.getScreenCTM());
+    return {
+      look: [layer, stroke, strokeWidth, strokeDasharray, strokeLinecap, fill].join(" "),
+      opacity,
+      swings: path.matches(".courtier [type=rotate] ~ path"),
+      pivot: [matrix.e, matrix.f],
+      places: [0, 0.5, 1].flatMap((part) => {
+        const point = path.getPointAtLength(part * path.getTotalLength()).matrixTransform(matrix);
+        return [point.x, point.y];
+      }),
+    };
+  });
+}
+
+async function pageAt(page, time) {
+  await page(async (time) => {
+    const slider = document.querySelector("[aria-label='How far he has got']");
+    slider.value = time;
+    slider.dispatchEvent(new Event("input", { bubbles: true }));
+    await new Promise(requestAnimationFrame);
+  }, time);
+  return page(marksOnShow);
+}
+
+async function filmAt(film, time) {
+  await film(async (time) => {
+    document.documentElement.pauseAnimations();
+    document.documentElement.setCurrentTime(time / 1000);
+    await new Promise(requestAnimationFrame);
+  }, time);
+  return film(marksOnShow);
+}
+
+// His legs swing by a clock of their own, so they're in step with the page's only the first time.
+function expectAlike(saved, shown, when, isFirstRound = true) {
+  const looks = (marks) => marks.map((mark) => mark.look);
+  assert.deepEqual({ when, marks: looks(saved) }, { when, marks: looks(shown) });
+  saved.forEach((mark, i) => {
+    const measure = mark.swings && !isFirstRound ? "pivot" : "places";
+    const isAlike =
+      Math.abs(mark.opacity - shown[i].opacity) < 0.01 &&
+      mark[measure].every((number, j) => Math.abs(number - shown[i][measure][j]) < 0.5);
+    assert(isAlike, JSON.stringify({ when, saved: mark, shown: shown[i] }));
+  });
+}
+
+async function until(what, isReady) {
+  for (let tries = 0; !(await isReady()); tries++) {
+    assert(tries < 600, `gave up waiting for ${what}`);
+    await sleep(100);
+  }
+}
+
+async function compare(browser, address, folder) {
+  await browser.send("Browser.setDownloadBehavior", { behavior: "allow", downloadPath: folder });
+  const page = await browser.openTab(`${address}/?words=be+late&unlucky=south&width=prudent`);
+  await until("the page", () => page(() => document.querySelector(".poster") !== null));
+  const end = await page(() => Number(document.querySelector(".playback input").max));
+
+  const file = join(folder, "courtier-be-late.svg");
+  await page(() => document.querySelector(".keepsakes .primary").click());
+  await until("the download", () => existsSync(file));
+  const film = await browser.openTab(pathToFileURL(file).href);
+  const hasLoaded = () => document.rootElement !== null && document.readyState === "complete";
+  await until("the poster", () => film(hasLoaded));
+  assert(await film(() => !document.querySelector("parsererror")), "the file isn't sound XML");
+
+  const finished = await pageAt(page, end);
+  for (const layer of ["wax", "streaks", "footprints", "house", "nights", "courtier"]) {
+    assert(finished.some((mark) => mark.look.startsWith(layer)), `the page shows no ${layer}`);
+  }
+
+  for (const round of [0, 1, 2]) {
+    const start = round * (end + pause);
+    for (let time = 7 + 300 * round; time < end; time += 911) {
+      const [saved, shown] = [await filmAt(film, start + time), await pageAt(page, time)];
+      expectAlike(saved, shown, `${time} ms into round ${round}`, round === 0);
+    }
+
+    expectAlike(await filmAt(film, start + end + hold - 10), finished, `the end of round ${round}`);
+  }
+
+  await film(() => document.querySelectorAll("[attributeName]").forEach((it) => it.remove()));
+  expectAlike(await filmAt(film, 0), finished, "with no animation");
+}
+
+const types = { ".html": "text/html", ".js": "text/javascript", ".css": "text/css" };
+const server = createServer((request, response) => {
+  const { pathname } = new URL(request.url, "http://127.0.0.1");
+  const file = join(process.env.SITE, pathname === "/" ? "index.html" : pathname);
+  const type = types[extname(file)];
+  if (!type || !existsSync(file)) return response.writeHead(404).end();
+  response.writeHead(200, { "content-type": type }).end(readFileSync(file));
+});
+
+await once(server.listen(0, "127.0.0.1"), "listening");
+const folder = mkdtempSync(join(tmpdir(), "courtier-"));
+const browser = startChromium(join(folder, "profile"));
+try {
+  await compare(browser, `http://127.0.0.1:${server.address().port}`, folder);
+} finally {
+  await browser.stop();
+  server.close();
+  rmSync(folder, { recursive: true, maxRetries: 10 });
+}
