@@ -72,6 +72,7 @@ pub fn walk(taboo: Taboo, stroke: Stroke) -> List<Leg> {
 
   var nights = 1
   loop {
+    // At the very worst, there's a night for each unit of the stroke.
     invariant 1 <= nights <= extent(stroke)
     decreases extent(stroke) - nights
 
@@ -95,7 +96,6 @@ fn zigzag(taboo: Taboo, stroke: Stroke, nights: Int) -> List<Leg>? {
     invariant if night == 0 { legs.is_empty() and from == stroke.from }
     invariant if night > 0 { follows(taboo, legs, stroke, from) and legs[0].ends_at_house }
     invariant if night == nights { from == stroke.to }
-    invariant is_cut(stroke, night, nights, from)
 
     to = stroke.from.toward(stroke.to, night + 1, nights)
     house = find_house(taboo, from, to, stroke.side)

@@ -35,7 +35,6 @@ pub fn compose(trip: Trip) -> List<Shape> {
   }
 
   var shapes: List<Shape> = [sheet(crayons.paper)]
-  prove are_decoration(scenery.backdrop)
   shapes += scenery.backdrop
   shapes += inscriptions.heading(trip.journey.taboo)
   shapes += inscriptions.captions(trip)

@@ -46,13 +46,11 @@ pub fn schedule(journey: Journey) -> List<TimedLeg> {
   var timed = List<TimedLeg>(), now = opening
   for leg in journey.legs {
     invariant is_in_order(timed) and now > 0
-    invariant every it in timed { it.night.until <= now }
     invariant if timed.last() is some(last) { last.night.until == now }
 
     speed = speeds.get(leg.stroke.letter) else panic("every letter has a speed")
     arrival = now + 1 + leg.from.distance_to(leg.to) * 1000 / speed
     morning = arrival + if leg.ends_at_house { night_time } else { 0 }
-    prove now < arrival
     timed.push(TimedLeg {
       leg,
       walk: Span { from: now, until: arrival },

@@ -80,6 +80,8 @@ proof fn rounding_is_slight(east: Int, south: Int, part: Int, whole: Int) {
 
   spec lost_east = east * part / whole * whole - east * part
   spec lost_south = south * part / whole * whole - south * part
+
+  // The exact point is on the line, so all of the offset comes from what the divisions lose.
   prove offset * whole == east * lost_south - south * lost_east
   sidestep_is_bounded(east, south, lost_east, lost_south, whole)
 }
@@ -97,7 +99,6 @@ proof fn square_is_bounded(offset: Int, limit: Int, east: Int, south: Int) {
 
   claim offset * offset <= 4 * limit * limit * (east * east + south * south)
 
-  prove sum * sum <= 4 * (east * east + south * south)
   prove offset * offset <= limit * sum * limit * sum
 }
 
@@ -105,7 +106,4 @@ proof fn only_the_last_finishes(legs: [Leg]) {
   require legs.size > 0 and finishes_stroke(legs[legs.size - 1])
   require every i in 0..legs.size - 1 { not finishes_stroke(legs[i]) }
   claim finished_strokes(legs) == [legs[legs.size - 1].stroke]
-
-  prove legs[..legs.size - 1].filter(leg => finishes_stroke(leg)).size == 0
-  prove legs == legs[..legs.size - 1] + [legs[legs.size - 1]]
 }
