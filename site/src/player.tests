@@ -17,6 +17,7 @@ pub data Mark {
   outline: Text = "",
   stroke: Text = "",
   stroke_width: F64 = 0.0,
+  dashes: List<F64> = [],
   fill: Text = "",
   opacity: F64 = 1.0,
   matrix: Matrix = Matrix {},
@@ -117,6 +118,7 @@ fn Player.marks(self, element: Element, parent: Mark, time: Int?) -> List<Mark> 
         outline: @value(element, "d", time) else "",
         stroke: required(tag, "stroke"),
         stroke_width: numbers_in(required(tag, "stroke-width"))[0],
+        dashes: numbers_in(tag.get("stroke-dasharray") else ""),
         fill: required(tag, "fill"),
       },
     ]

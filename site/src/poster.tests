@@ -1,4 +1,5 @@
 // These save a poster, play it, and measure what's on the paper against the brief's rules.
+import codec
 import ./alphabet { glyph_of }
 import ./geometry { Point }
 import ./message { Message }
@@ -19,11 +20,18 @@ fn sample_trip(number: Int) -> Trip { Trip(random_words(number), all_taboos()[nu
 
 fn layer(marks: [Mark], class: Str) -> List<Mark> { marks.filter(it => it.class == class) }
 
+// Whether the mark's line is a good deal darker than the paper, once it's blended with it.
+fn stands_out(mark: Mark) -> Bool {
+  color = codec.from_hex(mark.stroke[1..]) else return false
+  alpha = F64(color.get(3) else 255) / 255.0 * mark.opacity
+  F64(color[..3].sum(it => 245 - Int(it))) * alpha > 100.0
+}
+
 // The corners of each cottage that's on show.
 fn houses_in(marks: [Mark]) -> List<List<Spot>> {
   var houses = Map<Int, List<Spot>>()
   for mark in layer(marks, "house") {
-    expect mark.opacity == 1.0
+    expect mark.opacity == 1.0 and stands_out(mark)
     houses.get_or_insert(mark.owner, []).append(mark.corners())
   }
 
@@ -36,7 +44,7 @@ fn total_in(marks: [Mark]) -> Int {
   [figure] = layer(marks, "nights") else panic("there should be just one total")
   expect figure.opacity == 1.0
     and figure.corners().all(it => 0.0 < it.x < 1200.0 and 830.0 < it.y < 900.0)
-  expect figure.matrix.d * 50.0 > 20.0
+  expect figure.matrix.d * 50.0 > 20.0 and stands_out(figure)
 
   numbers = numbers_in(figure.outline)
   var total = 0, at = 0
@@ -76,7 +84,12 @@ test "the finished poster has a whole mark for every leg, and none of them is un
         expect degrees_off(45 * Int(taboo.direction), to.x - from.x, to.y - from.y)
           > F64(taboo.breadth.degrees) / 2.0
         expect line.opacity == 1.0 and line.stroke_width > 20.0
-        expect line.stroke != "none" and line.stroke != crayons.paper
+        expect stands_out(line) and line.stroke_width < 160.0
+        expect if class == "wax" {
+          line.dashes.is_empty()
+        } else {
+          line.dashes.all(it => it < 400.0)
+        }
 
         // A streak is off the middle of its wax, but still inside it.
         slack = if class == "streaks" { 32.0 * unit_of(marks) } else { 0.0 }
@@ -88,6 +101,14 @@ test "the finished poster has a whole mark for every leg, and none of them is un
     expect total_in(marks) == walked.journey.nights()
     expect houses_in(marks).size == walked.journey.nights()
   }
+}
+
+test "the pencil guide has just the strokes that he meant to draw" {
+  walked = Trip(["AT"], Taboo {})
+  marks = play(walked).still()
+  drawn = walked.layout.course.strokes.filter(it => it.is_drawn)
+  expect layer(marks, "guide").flat_map(it => it.corners())
+    == drawn.flat_map(it => [on_paper(marks, it.from), on_paper(marks, it.to)])
 }
 
 // The pencil guide shows where the ground is on the paper.
@@ -130,6 +151,25 @@ test "each time round, the trail grows from under his feet, and the total counts
   }
 
   expect nights >= 10
+}
+
+test "all but his legs keep their places beside the crayon, so he turns round on the spot" {
+  walked = Trip(["ZIG", "ZAG"], Taboo {})
+  film = play(walked)
+  poses = walked.timetable.map(it => {
+    marks = film.at((it.walk.from + it.walk.until) / 2)
+    tip = crayon_tip(marks)
+
+    // The first four marks are his legs and his shoes.
+    layer(marks, "courtier")[4..].map(part => {
+      (Spot { x: part.matrix.e - tip.x, y: part.matrix.f - tip.y }, part.matrix.a < 0.0)
+    })
+  })
+
+  expect poses.any(pose => pose.any(((_, is_mirrored)) => is_mirrored))
+  for pose in poses {
+    for i, (place, _) in pose { expect place.distance_to(poses[0][i].0) < 0.01 }
+  }
 }
 
 // The crayon is the tallest part of him. Its outline begins and ends on each side of its tip.
@@ -229,6 +269,28 @@ test "the words fit the meadow, and there's one caption at a time, which fits th
       expect captions.flat_map(it => it.corners()).all(it => 0.0 < it.x < 1200.0)
     }
   }
+}
+
+test "the taboo, and the admission that the calendar is invented, are there to be read" {
+  marks = play(Trip(["HI"], Taboo { direction: each(Direction.all) })).still()
+  for class in ["warning", "month"] {
+    [line] = layer(marks, class) else panic("it should be written once")
+    expect stands_out(line) and line.matrix.d * 50.0 > 12.0
+    expect line.corners().all(it => 0.0 < it.x < 1200.0 and 0.0 < it.y < 160.0)
+  }
+}
+
+// The grain is laid over everything else.
+test "the paper's grain hides less than a fifth of what's under it" {
+  var hidden = 0.0
+  for shape in crayons.tooth {
+    :path(outline, paint) = shape else panic("the flecks are paths")
+    for fleck in numbers_in(outline).chunks(4) {
+      hidden += (fleck[2].hypot(fleck[3]) + paint.width) * paint.width
+    }
+  }
+
+  expect hidden < F64(crayons.tooth_size * crayons.tooth_size) / 5.0
 }
 
 // The claims about the picture stop at `scene.forever`. And a key's time is saved in millionths of
