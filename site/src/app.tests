@@ -105,6 +105,10 @@ test "saving partway through saves the whole journey, and needs some words" {
   expect file.name == "courtier-let.svg"
   expect file.text().split_text(`class="house"`).list().size - 1 == 4
 
+  tab.click("Finish")
+  tab.click("Save the poster")
+  expect tab.downloads()[1].body == file.body
+
   tab.type("Your words", "")
   expect tab.is_disabled("Save the poster")
 }

@@ -1,4 +1,5 @@
 import ./message { Message }
+import ./samples { random_words }
 
 test "the letter E takes three days, and his host is adequate" {
   written = entries(Trip(Message("BACK IN FIVE MINUTES").words, Taboo {}))
@@ -30,6 +31,23 @@ test "the diary accounts for every night and every moment" (typed: Text, taboo: 
   }
 
   expect now == walked.end()
+}
+
+// The number that a caption gives after these words, whether it's spelled out or not.
+fn number_after(words: Str, caption: Str) -> Int? {
+  word = (try caption.cut_text(words).1).cut(' ').0
+  "no one two three four five six seven eight nine ten".words().list().find(word) else word.to_int()
+}
+
+test "the days and nights that the captions tell of add up to the total" (seed: Int, taboo: Taboo) {
+  walked = Trip(random_words(seed), taboo)
+  told = entries(walked).map(it => it.caption()).sum(caption => {
+    days = number_after(" took ", caption.report) else 1
+    days - 1 + (number_after("He also spent ", caption.aside) else 0)
+  })
+
+  expect told == walked.journey.nights()
+  expect number_after(" took ", last_word(walked).report) == told + 1
 }
 
 expect [1, 3, 11].map(count => counted(count, "day")) == ["one day", "three days", "11 days"]

@@ -1,5 +1,5 @@
 import test_tabs { css }
-import ./reading { open_page, written }
+import ./reading { numbers_at, open_page, written }
 
 with test_tabs
 
@@ -16,6 +16,15 @@ test "the diary dates each letter and draws its cottages, and goes away with the
 
   tab.type("Your words", "")
   expect tab.count(css(".diary")) == 0
+}
+
+test "a letter in the diary is drawn whole, just as it is on the poster" {
+  tab = open_page(address: "/?words=L")
+  tab.click("Finish")
+  for n in 1..=3 {
+    line = ".wax path:nth-child({n})"
+    expect numbers_at(tab, ".diary {line}", "d") == numbers_at(tab, ".poster {line}", "d")
+  }
 }
 
 test "choosing a letter has him walk on from there" {
