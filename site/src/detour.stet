@@ -1,5 +1,6 @@
 // How he gets along one stroke. If it points an unlucky way, he heads off at an angle, stays the
 // night, and comes back to it from there. The court called this katatagae.
+import ./alphabet
 import ./course { Side, Stroke, gains_ground, is_near }
 import ./geometry { Point }
 import ./taboo { Taboo, is_unlucky }
@@ -11,6 +12,10 @@ pub const reach = 250
 
 // Positions are whole numbers, so one that's on a slanting stroke may miss it by this much.
 pub const rounding = 2
+
+// The planner and its claims share those two limits, so this keeps them from being loosened
+// together.
+claim 4 * reach <= alphabet.letter_height and 500 * rounding <= alphabet.letter_height
 
 // A smaller elbow might satisfy the diviner, but nobody else would notice it.
 const least_elbow = 150
