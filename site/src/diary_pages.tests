@@ -19,11 +19,12 @@ test "the diary dates each letter and draws its cottages, and goes away with the
 }
 
 test "a letter in the diary is drawn whole, just as it is on the poster" {
-  tab = open_page(address: "/?words=L")
+  tab = open_page(address: "/?words={each("L", "LT")}")
   tab.click("Finish")
   for n in 1..=3 {
     line = ".wax path:nth-child({n})"
-    expect numbers_at(tab, ".diary {line}", "d") == numbers_at(tab, ".poster {line}", "d")
+    expect numbers_at(tab, ".diary li:first-child {line}", "d")
+      == numbers_at(tab, ".poster {line}", "d")
   }
 }
 
