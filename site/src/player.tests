@@ -9,6 +9,10 @@ pub data Spot { x: F64, y: F64 }
 
 pub fn Spot.distance_to(self, other: Spot) -> F64 { (@x - other.x).hypot(@y - other.y) }
 
+pub fn Spot.toward(self, other: Spot, part: F64) -> Spot {
+  Spot { x: @x + (other.x - @x) * part, y: @y + (other.y - @y) * part }
+}
+
 // A path that's on show. `class` is the nearest one above it, and `owner` tells apart the groups
 // that have the same class.
 pub data Mark {
@@ -31,6 +35,19 @@ pub fn Mark.corners(self) -> List<Spot> {
   require @has_corners()
 
   numbers_in(@outline).chunks(2).map(it => @matrix.place(it[0], it[1]))
+}
+
+// Whether a filled outline of straight lines hides this spot. It does if a line to the east from
+// there crosses an odd number of its sides.
+pub fn encloses(corners: [Spot], spot: Spot) -> Bool {
+  var crossings = 0
+  for i, from in corners {
+    to = corners[(i + 1) % corners.size]
+    if (from.y > spot.y) == (to.y > spot.y) { continue }
+    if spot.x < from.toward(to, (spot.y - from.y) / (to.y - from.y)).x { crossings += 1 }
+  }
+
+  crossings % 2 == 1
 }
 
 // These are SVG's own names for the six numbers.

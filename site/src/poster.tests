@@ -3,7 +3,7 @@ import codec
 import ./alphabet { glyph_of }
 import ./geometry { Point }
 import ./message { Message }
-import ./player { Mark, Player, Spot }
+import ./player { Mark, Player, Spot, encloses }
 import ./reading { degrees_off, numbers_in }
 import ./samples { all_taboos, random_words, walkable_characters }
 import ./svg_file
@@ -256,6 +256,28 @@ test "every cottage that's counted can be seen, on its own elbow" {
 
 test "the cottages can be seen on the most crowded posters too" {
   for walked in extreme_trips() { expect_countable_cottages(walked) }
+}
+
+// How much of these lines' length isn't under a cottage, from 0 to 1, measured along their middles.
+fn share_on_show(lines: [Mark], cottage_parts: [List<Spot>]) -> F64 {
+  var shown = 0.0, whole = 0.0
+  for line in lines {
+    [from, to] = line.corners() else panic("a line has two ends")
+    for tenth in 0..10 {
+      spot = from.toward(to, (F64(tenth) + 0.5) / 10.0)
+      whole += from.distance_to(to)
+      if not cottage_parts.any(it => encloses(it, spot)) { shown += from.distance_to(to) }
+    }
+  }
+
+  shown / whole
+}
+
+test "the point in 1.5 and the apostrophe in I'LL show beside their cottages" {
+  (word, direction) = each(("1.5", Direction.west), ("I'LL", Direction.south))
+  marks = play(Trip([word], Taboo { direction })).still()
+  second_letter = layer(marks, "wax").filter(it => it.stroke == trail.color_of(1))
+  expect share_on_show(second_letter, layer(marks, "house").map(it => it.corners())) > 0.5
 }
 
 test "the words fit the meadow, and there's one caption at a time, which fits the paper" {
