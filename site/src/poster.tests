@@ -280,6 +280,34 @@ test "the point in 1.5 and the apostrophe in I'LL show beside their cottages" {
   expect share_on_show(second_letter, layer(marks, "house").map(it => it.corners())) > 0.5
 }
 
+// A run is the wax between putting the crayon down and lifting it, such as the dot of a colon.
+fn expect_every_run_to_show(walked: Trip) {
+  marks = play(walked).still()
+  (wax, cottage_parts) = (layer(marks, "wax"), layer(marks, "house").map(it => it.corners()))
+  var run_start = 0, drawn = 0
+  for leg in walked.journey.legs {
+    if leg.stroke.is_drawn {
+      drawn += 1
+    } else if run_start < drawn {
+      expect share_on_show(wax[run_start..drawn], cottage_parts) > 0.2
+      run_start = drawn
+    }
+  }
+
+  expect run_start == wax.size
+}
+
+test "under every taboo, the cottages bury no part of any character" {
+  taboo = each(all_taboos())
+  for characters in walkable_characters().chunks(10) {
+    expect_every_run_to_show(Trip([characters.join("")], taboo))
+  }
+}
+
+test "the cottages bury no part of any message" (seed: Int, taboo: Taboo) {
+  expect_every_run_to_show(Trip(random_words(seed), taboo))
+}
+
 test "the words fit the meadow, and there's one caption at a time, which fits the paper" {
   set_time_limit(120s)
   for walked in extreme_trips() + [sample_trip(14), sample_trip(34)] {
