@@ -5,20 +5,30 @@ import ./trip { Trip }
 
 test "a cottage with room stands square on its elbow, and close neighbors both shrink" {
   elbows = [0, 200, 1000].map(x => Point { x, y: 0 })
-  expect survey(elbows, 3).map(it => (it.middle.x, it.middle.y, it.width))
+  expect survey(elbows, [], 3).map(it => (it.middle.x, it.middle.y, it.width))
     == [(0, 0, 200), (200, 0, 200), (1000, 0, 300)]
 }
 
 test "many cottages to a letter are smaller, even if each has room" {
   elbows = List.filled_by(5, i => Point { x: 1000 * i, y: 0 })
-  expect survey(elbows, 5).all(it => it.width == 300)
-  expect survey(elbows, 1).all(it => it.width == 210)
+  expect survey(elbows, [], 5).all(it => it.width == 300)
+  expect survey(elbows, [], 1).all(it => it.width == 210)
+}
+
+test "a cottage shrinks and steps away from a small mark, as it would from another cottage" {
+  expect survey([Point { x: 0, y: 0 }], [Point { x: 0, y: -30 }], 1)
+    == [Plot { middle: Point { x: 0, y: 75 }, width: 160 }]
+}
+
+test "dots, quotes and hyphens are small marks, and no part of an E is" {
+  legs = ["E", "!", ":", `"`, "-"].map(it => Trip([it], Taboo {}).journey.legs)
+  expect legs.map(it => small_marks(it).size) == [0, 1, 2, 2, 1]
 }
 
 fn expect_room_for_all(words: [Text], taboo: Taboo) {
   walked = Trip(words, taboo)
   elbows = walked.journey.houses()
-  plots = survey(elbows, walked.layout.letters.size)
+  plots = survey(elbows, small_marks(walked.journey.legs), walked.layout.letters.size)
   expect plots.size == elbows.size
   for i, plot in plots {
     expect plot.middle.distance_to(elbows[i]) < plot.width / 2
