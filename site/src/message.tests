@@ -6,6 +6,11 @@ test "what he can't draw is left out, and named once" {
   expect Message("南 go南 🦀!") == Message { words: ["GO", "!"], unknown: ["南", "🦀"] }
 }
 
+test "a struck-out sign or a raised digit isn't walked as the plain one" {
+  expect Message("1 ≠ 2") == Message { words: ["1", "2"], unknown: ["≠"] }
+  expect Message("10²") == Message { words: ["10"], unknown: ["²"] }
+}
+
 test "a message is cut after 48 letters, not counting its spaces" {
   full = "ABCDEFGH ".repeat(6)
   expect not Message(full).is_cut_short
