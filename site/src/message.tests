@@ -26,3 +26,29 @@ test "whatever is typed, he can draw what's kept" (typed: Text) {
     for character in word.chars { expect glyph_for(character) is not none }
   }
 }
+
+// Quotes and dashes may be straightened, so this makes them all alike.
+fn without_typography(text: Str) -> List<Char> {
+  text.chars.list().map(it => if `'‘’"“”-–—`.contains("{it}") { '-' } else { it })
+}
+
+test "every character in Unicode is either walked as what it is, or named" {
+  for code in 0..=0x10ffff {
+    character = Char.of(code) else continue
+    message = Message("{character}")
+    if message.words.is_empty() {
+      is_invisible = unicode.is_default_ignorable(character) or unicode.trim("{character}") == ""
+      expect is_invisible or message.unknown == ["{character}"]
+      continue
+    }
+
+    // Only a letter may lose a part of itself, and only a digit may become part of a number.
+    walked = message.text()
+    if not unicode.is_letter(character) {
+      expect without_typography(walked)
+        == without_typography(unicode.upper(unicode.nfkc("{character}")))
+    }
+
+    expect walked.parse_digits(10) == unicode.digit_value(character)
+  }
+}
