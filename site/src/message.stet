@@ -33,14 +33,24 @@ pub fn Message.text(self) -> Text { @words.join(" ") }
 
 // Accents are dropped, and one character may need several capitals, as ß does.
 fn capitals_for(character: Str) -> Text? {
+  // A number such as ² would run into the one beside it, and turn 10² into 102.
+  if character.chars.list().any(it => unicode.category(it) == :other_number) { return none }
+
   var capitals = ""
   for part in unicode.upper(unicode.nfkd(character)).chars {
-    if unicode.mark_category(part) is not none or unicode.is_default_ignorable(part) { continue }
+    if is_ornament(part, capitals) or unicode.is_default_ignorable(part) { continue }
     if glyph_for(plain_form(part)) is none { return none }
     capitals.push_char(plain_form(part))
   }
 
   capitals
+}
+
+// An accent on a letter can go, and so can the frame of a keycap. The stroke through ≠ can't.
+fn is_ornament(part: Char, written_on: Str) -> Bool {
+  base = written_on.bytes.last() else return false
+  kind = unicode.mark_category(part) else return false
+  base is 'A'..='Z' or kind == :enclosing_mark
 }
 
 // A phone types these by itself, in place of the plain ones.

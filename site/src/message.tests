@@ -1,6 +1,7 @@
 expect Message("  back in\tFive ") == Message { words: ["BACK", "IN", "FIVE"] }
 expect Message("") == Message {}
 expect Message("Café straße, it’s late…").text() == "CAFE STRASSE, IT'S LATE..."
+expect Message("e\u{301}te\u{301} 5\u{fe0f}\u{20e3}") == Message { words: ["ETE", "5"] }
 
 test "what he can't draw is left out, and named once" {
   expect Message("南 go南 🦀!") == Message { words: ["GO", "!"], unknown: ["南", "🦀"] }
