@@ -10,6 +10,10 @@ test "words are broken into the lines that let them be largest" {
   expect best_lines(["W".repeat(20)]) == ["W".repeat(16), "WWWW"]
 }
 
+test "a long word gets no gap in its middle, even if a line has room for all of it" {
+  expect best_lines(["CONGRATULATIONS", "!".repeat(20)]).all(line => not line.contains("! !"))
+}
+
 test "no words make no course" {
   layout = lay_out([])
   expect layout.course.strokes.is_empty() and layout.width == 0 and layout.height == 0
