@@ -41,20 +41,20 @@ fn widest(lines: [Text]) -> Int { lines.map(line => width_of(line)).max() else 0
 fn height_of(lines: [Text]) -> Int { max(0, lines.size * (letter_height + line_gap) - line_gap) }
 
 fn best_lines(words: [Text]) -> List<Text> {
-  pieces = words.flat_map(word => word.bytes.chunks(longest_word).map(it => it.utf8_lossy()))
-
   // The widest measure comes first, so that a tie goes to the fullest first line.
-  choices = List.filled_by(24, i => wrap(pieces, (27 - i) * letter_height))
+  choices = List.filled_by(24, i => wrap(words, (27 - i) * letter_height))
   choices.min_by(lines => max(widest(lines), ideal_shape * height_of(lines))) else []
 }
 
 fn wrap(words: [Text], most_width: Int) -> List<Text> {
   var lines = List<Text>()
   for word in words {
-    if lines.last() is some(line) and width_of("{line} {word}") <= most_width {
-      lines[lines.size - 1] += " {word}"
-    } else {
-      lines.push(word)
+    for at, piece in word.bytes.chunks(longest_word).map(it => it.utf8_lossy()) {
+      if at == 0 and lines.last() is some(line) and width_of("{line} {piece}") <= most_width {
+        lines[lines.size - 1] += " {piece}"
+      } else {
+        lines.push(piece)
+      }
     }
   }
 
