@@ -18,6 +18,12 @@ test "the diary dates each letter and draws its cottages, and goes away with the
   expect tab.count(css(".diary")) == 0
 }
 
+test "a letter has the cottages that he stayed in while he carried the crayon across it" {
+  tab = open_page(address: "/?words=H&unlucky=north")
+  expect tab.texts(css(".diary .report"))[0].starts_with("The letter H took three days.")
+  expect tab.count(css(".diary .house")) == 2
+}
+
 test "a letter in the diary is drawn whole, just as it is on the poster" {
   tab = open_page(address: "/?words={each("L", "LT")}")
   tab.click("Finish")
