@@ -1,4 +1,5 @@
 import ./message { Message }
+import ./reading { number_after }
 import ./samples { random_words }
 
 test "the letter E takes three days, and his host is adequate" {
@@ -31,12 +32,6 @@ test "the diary accounts for every night and every moment" (typed: Text, taboo: 
   }
 
   expect now == walked.end()
-}
-
-// The number that a caption gives after these words, whether it's spelled out or not.
-fn number_after(words: Str, caption: Str) -> Int? {
-  word = (try caption.cut_text(words).1).cut(' ').0
-  "no one two three four five six seven eight nine ten".words().list().find(word) else word.to_int()
 }
 
 test "the days and nights that the captions tell of add up to the total" (seed: Int, taboo: Taboo) {

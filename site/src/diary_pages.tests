@@ -1,5 +1,6 @@
 import test_tabs { css }
-import ./reading { numbers_at, open_page, written }
+import ./reading { number_after, numbers_at, open_page, written }
+import ./taboo { Direction }
 
 with test_tabs
 
@@ -22,6 +23,20 @@ test "a letter has the cottages that he stayed in while he carried the crayon ac
   tab = open_page(address: "/?words=H&unlucky=north")
   expect tab.texts(css(".diary .report"))[0].starts_with("The letter H took three days.")
   expect tab.count(css(".diary .house")) == 2
+}
+
+test "in every month, a letter's picture has a cottage for each night that its caption tells of" {
+  set_time_limit(120s)
+  (direction, breadth) = (each(Direction.all), each("customary", "devout"))
+  tab = open_page(
+    address: "/?words=ABCDEFGHIJKLM+NOPQRSTUVWXYZ+4:!&unlucky={direction.name}&width={breadth}"
+  )
+  reports = tab.texts(css(".diary .report"))
+  expect reports.size == 29
+  for i, report in reports {
+    days = number_after(" took ", report) else 1
+    expect tab.count(css(".diary li:nth-child({i + 1}) .house")) == days - 1
+  }
 }
 
 test "a letter in the diary is drawn whole, just as it is on the poster" {

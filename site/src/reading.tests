@@ -24,6 +24,12 @@ pub fn written(tab: BrowserTab, selector: Str) -> Text {
   tab.attribute(css(".poster {selector}"), "aria-label") else panic("it has no label")
 }
 
+// The number that a caption gives after these words, whether it's spelled out or not.
+pub fn number_after(words: Str, caption: Str) -> Int? {
+  word = (try caption.cut_text(words).1).cut(' ').0
+  "no one two three four five six seven eight nine ten".words().list().find(word) else word.to_int()
+}
+
 pub fn show_moment(tab: BrowserTab, time: Int) { tab.type("How far he has got", "{time}") }
 
 pub fn duration(tab: BrowserTab) -> Int {

@@ -15,6 +15,23 @@ test "each typeface leads to a poster with the nights that it promised" with tes
   }
 }
 
+test "each typeface shows all of a word's cottages, but for those before and after it"
+    with test_tabs {
+  word = each("HI", "THERE", "BACK")
+  tab = open_page(address: "/?words={word}+SOON")
+  for i, direction in Direction.all {
+    legs = Trip([word], Taboo { direction }).journey.legs
+    var nights = 0
+    for at, leg in legs {
+      has_begun = legs[..=at].any(it => it.stroke.is_drawn)
+      has_more = legs[at..].any(it => it.stroke.is_drawn)
+      if leg.ends_at_house and has_begun and has_more { nights += 1 }
+    }
+
+    expect tab.count(css(".typefaces button:nth-child({i + 1}) .house")) == nights
+  }
+}
+
 test "every direction bends some of the wax, and no two bend it alike" {
   elbows = Direction.all.map(direction => {
     legs = Trip(["BACK", "IN", "FIVE", "MINUTES"], Taboo { direction }).journey.legs
