@@ -23,8 +23,7 @@ pub fn entries(trip: Trip) -> List<Entry> {
   var written = List<Entry>(), day = 1
   for index, letter in trip.layout.letters {
     legs = trip.legs_of(index)
-    first = legs.find_where(it => it.leg.stroke.is_drawn) else panic("a letter has some wax")
-    last = legs.find_last_where(it => it.leg.stroke.is_drawn) else panic("a letter has some wax")
+    (first, last) = timetable.ends_of_wax(legs)
     nights = nights_in(legs[first..=last])
     written.push(Entry {
       index,

@@ -13,9 +13,9 @@ const padding = detour.reach + 170
 const grain = 12
 
 pub view Specimen(legs: [TimedLeg]) {
-  live drawn = legs.filter(it => it.leg.stroke.is_drawn)
-  live shapes = trail.wax(@drawn) + lodgings.cottages(@drawn)
-  live frame = frame_round(@drawn)
+  live shown = without_road(legs)
+  live shapes = [trail.footprints(@shown)] + trail.wax(@shown) + lodgings.cottages(@shown)
+  live frame = frame_round(@shown)
 
   <svg
     class="specimen"
@@ -32,6 +32,12 @@ pub view Specimen(legs: [TimedLeg]) {
       fill="url(#tooth)"
     />
   </svg>
+}
+
+// Leaves out the way to the first letter, and the way on from the last.
+fn without_road(legs: [TimedLeg]) -> List<TimedLeg> {
+  (first, last) = timetable.ends_of_wax(legs)
+  legs[first..=last]
 }
 
 type Frame { x: Int, y: Int, width: Int, height: Int }

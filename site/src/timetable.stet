@@ -31,6 +31,13 @@ pub spec fn nights_by(timetable: [TimedLeg], now: Int) -> Int {
   timetable.count(it => it.leg.ends_at_house and it.night.from <= now)
 }
 
+// Where the first and the last wax come, among the legs of one or more whole letters.
+pub fn ends_of_wax(legs: [TimedLeg]) -> (Size, Size) {
+  first = legs.find_where(it => it.leg.stroke.is_drawn) else panic("a letter has some wax")
+  last = legs.find_last_where(it => it.leg.stroke.is_drawn) else panic("a letter has some wax")
+  (first, last)
+}
+
 const opening = 600
 const units_a_second = 2400
 
