@@ -28,6 +28,26 @@ test "the address follows the words without disturbing the typist, so a reload k
   expect tab.value("Your words") == "GONE"
 }
 
+test "a reload keeps what he can't walk, and still warns of it" {
+  tab = open_page()
+  tab.type("Your words", "Café: 50% off")
+  wait(1s)
+  tab.reload()
+  expect tab.value("Your words") == "Café: 50% off"
+  expect tab.is_visible("He was never taught %, so he leaves that out.")
+}
+
+test "a reload in the middle of steady typing keeps all but the last few keys" {
+  tab = open_page()
+  for size in 1..=12 {
+    tab.type("Your words", "GONE FISHING"[..size])
+    wait(200ms)
+  }
+
+  tab.reload()
+  expect tab.value("Your words").starts_with("GONE FISHI")
+}
+
 test "a mangled link falls back on the usual taboo" {
   tab = open_page(address: "/?words=hi&unlucky=up&width=9")
   expect tab.value("Your words") == "hi"
