@@ -1,4 +1,4 @@
-import test_tabs { wait }
+import test_tabs { BrowserTab, css, wait }
 import ./reading { open_page }
 
 with test_tabs
@@ -37,7 +37,7 @@ test "a reload keeps what he can't walk, and still warns of it" {
   expect tab.is_visible("He was never taught %, so he leaves that out.")
 }
 
-test "a reload in the middle of steady typing keeps all but the last few keys" {
+test "a reload in the middle of steady typing keeps every key" {
   tab = open_page()
   for size in 1..=12 {
     tab.type("Your words", "GONE FISHING"[..size])
@@ -45,7 +45,35 @@ test "a reload in the middle of steady typing keeps all but the last few keys" {
   }
 
   tab.reload()
-  expect tab.value("Your words").starts_with("GONE FISHI")
+  expect tab.value("Your words") == "GONE FISHING"
+}
+
+type Change = write(Text) | hesitate | turn(Direction) | widen(Breadth)
+type Changes = List<Change> where it.size <= 5
+
+fn make(tab: BrowserTab, change: Change) {
+  match change {
+    :write(text) => {
+      tab.type("Your words", "")
+      tab.paste("Your words", text)
+    }
+    :hesitate => wait(500ms)
+    :turn(direction) => tab.click(direction.name)
+    :widen(breadth) => tab.type("Width of the taboo", "{Int(breadth)}")
+  }
+}
+
+fn choices_on(tab: BrowserTab) -> List<Text> {
+  [tab.value("Your words")] + tab.texts(css("#words-advice, .almanac, .breadth .hint"))
+}
+
+test "a reload undoes no change, however soon it comes" (changes: Changes) {
+  tab = open_page(address: "/?words=I")
+  for change in changes { make(tab, change) }
+
+  chosen = choices_on(tab)
+  tab.reload()
+  expect choices_on(tab) == chosen
 }
 
 test "a mangled link falls back on the usual taboo" {
