@@ -76,6 +76,27 @@ test "a reload undoes no change, however soon it comes" (changes: Changes) {
   expect choices_on(tab) == chosen
 }
 
+test "a link has only what he walks, and another link isn't mistaken for the draft" {
+  tab = open_page()
+  tab.type("Your words", "50%")
+  tab.click("west")
+  tab.click("Copy a link")
+  expect tab.copied()?.ends_with("/?words=50&unlucky=west&width=customary") == true
+
+  tab.visit("/?words=hi")
+  expect tab.value("Your words") == "hi" and tab.is_checked("south")
+}
+
+test "if there's no room for the draft, a reload goes by the address" {
+  tab = open_page()
+  tab.type("Your words", "go")
+  tab.set_storage_full(true)
+  tab.type("Your words", "gone fishing")
+  wait(1s)
+  tab.reload()
+  expect tab.value("Your words") == "GONE FISHING"
+}
+
 test "a mangled link falls back on the usual taboo" {
   tab = open_page(address: "/?words=hi&unlucky=up&width=9")
   expect tab.value("Your words") == "hi"

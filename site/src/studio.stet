@@ -26,14 +26,14 @@ fn prefers_stillness() -> Bool { Window.matches_media("(prefers-reduced-motion: 
 
 pub fn write(text: Str) {
   @typed = text
-  update_address_soon()
+  remember()
   if prefers_stillness() { finish() } else { set_out() }
 }
 
 // This shows the finished poster, so that one taboo's letters can be compared with another's.
 pub fn observe(chosen: Taboo) {
   @taboo = chosen
-  update_address_soon()
+  remember()
   finish()
 }
 
@@ -49,7 +49,15 @@ pub fn pause_at(time: Int) {
 
 pub fn finish() { @elapsed = scene.forever }
 
-pub fn update_address() { links.put_in_address(@message.text(), @taboo) }
+fn remember() {
+  links.keep_draft(@typed, @taboo)
+  update_address_soon()
+}
+
+pub fn update_address() {
+  links.put_in_address(@message.text(), @taboo)
+  links.keep_draft(@typed, @taboo)
+}
 
 // Browsers limit how often an address may change, so this waits for a gap in the typing.
 action update_address_soon() {
