@@ -47,6 +47,13 @@ test "the journey can be finished, wound back and walked again" {
   expect legs_in_wax(tab) == 0 and tab.is_visible("Pause")
 }
 
+test "an arrow key moves him far enough to see" {
+  tab = open_page()
+  tab.type("How far he has got", "1000")
+  tab.press_in("How far he has got", "right")
+  expect tab.value("How far he has got") == "1200"
+}
+
 test "someone who wants less motion gets the finished poster, until they ask for the walk" {
   tab = open_blank_tab()
   tab.set_reduced_motion(true)
