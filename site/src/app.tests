@@ -1,5 +1,5 @@
 import test_tabs { BrowserTab, css, open_blank_tab, wait }
-import ./reading { open_page }
+import ./reading { open_page, written }
 
 with test_tabs
 
@@ -52,6 +52,24 @@ test "an arrow key moves him far enough to see" {
   tab.type("How far he has got", "1000")
   tab.press_in("How far he has got", "right")
   expect tab.value("How far he has got") == "1200"
+}
+
+test "each arrow key crosses a journey in ten presses for each second, and skips no night" {
+  key = each("right", "up", "left", "down")
+  tab = open_page(address: "/?words={each("L", "E&width=insufferable")}")
+  end = reading.duration(tab)
+  (from, to) = if key is "right" | "up" { (0, end) } else { (end, 0) }
+  reading.show_moment(tab, from)
+
+  var nights_seen = Set<Text>()
+  for _ in 0..end / 100 {
+    tab.press_in("How far he has got", key)
+    if tab.count(css(".poster .moon")) == 1 { _ = nights_seen.add(written(tab, ".nights")) }
+  }
+
+  expect tab.value("How far he has got") == "{to}"
+  reading.show_moment(tab, end)
+  expect written(tab, ".nights") == "{nights_seen.size}"
 }
 
 test "someone who wants less motion gets the finished poster, until they ask for the walk" {
