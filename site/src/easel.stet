@@ -6,6 +6,9 @@ import ./poster
 import ./stage { Shapes }
 import ./studio
 
+// An arrow key moves him by this many milliseconds, which is half of the shortest night.
+const arrow_step = 200
+
 pub view Easel() {
   <div class="easel">
     <Poster/>
@@ -58,6 +61,18 @@ view Playback() {
     }
   }
 
+  fn step_by_arrow(press: KeyEvent) {
+    if press.alt or press.ctrl or press.meta { return }
+    step = match press.key {
+      "ArrowRight" | "ArrowUp" => arrow_step
+      "ArrowLeft" | "ArrowDown" => -arrow_step
+      else => return
+    }
+
+    press.prevent_default()
+    studio.pause_at((studio.now + step).clamp(0, studio.trip.end()))
+  }
+
   <div class="playback">
     <button class="play" disabled={@is_blank} on.click={play_or_pause()}>
       if studio.is_walking {
@@ -76,6 +91,7 @@ view Playback() {
       disabled={@is_blank}
       value={studio.now}
       on.input={studio.pause_at(value)}
+      on.keydown={step_by_arrow(event)}
     />
     <button disabled={studio.has_arrived} on.click={studio.finish()}>
       <Icon name={icons.skip_forward}/>"Finish"
