@@ -35,8 +35,6 @@ function marksOnShow() {
     return {
       look: [layer, stroke, strokeWidth, strokeDasharray, strokeLinecap, fill].join(" "),
       opacity,
-      swings: path.matches(".courtier [type=rotate] ~ path"),
-      pivot: [matrix.e, matrix.f],
       places: [0, 0.5, 1].flatMap((part) => {
         const point = path.getPointAtLength(part * path.getTotalLength()).matrixTransform(matrix);
         return [point.x, point.y];
@@ -64,15 +62,13 @@ async function filmAt(film, time) {
   return film(marksOnShow);
 }
 
-// His legs swing by a clock of their own, so they're in step with the page's only the first time.
-function expectAlike(saved, shown, when, isFirstRound = true) {
+function expectAlike(saved, shown, when) {
   const looks = (marks) => marks.map((mark) => mark.look);
   assert.deepEqual({ when, marks: looks(saved) }, { when, marks: looks(shown) });
   saved.forEach((mark, i) => {
-    const measure = mark.swings && !isFirstRound ? "pivot" : "places";
     const isAlike =
       Math.abs(mark.opacity - shown[i].opacity) < 0.01 &&
-      mark[measure].every((number, j) => Math.abs(number - shown[i][measure][j]) < 0.5);
+      mark.places.every((number, j) => Math.abs(number - shown[i].places[j]) < 0.5);
     assert(isAlike, JSON.stringify({ when, saved: mark, shown: shown[i] }));
   });
 }
@@ -107,7 +103,7 @@ async function compare(browser, address, folder) {
     const start = round * (end + pause);
     for (let time = 7 + 300 * round; time < end; time += 911) {
       const [saved, shown] = [await filmAt(film, start + time), await pageAt(page, time)];
-      expectAlike(saved, shown, `${time} ms into round ${round}`, round === 0);
+      expectAlike(saved, shown, `${time} ms into round ${round}`);
     }
 
     expectAlike(await filmAt(film, start + end + hold - 10), finished, `the end of round ${round}`);
