@@ -212,6 +212,13 @@ test "a saved poster holds for seven seconds, fades, and begins again on a clean
   expect total_in(clean) == 0 and clean.map(it => it.outline) == film.at(0).map(it => it.outline)
 }
 
+test "every round of a saved poster is just like the first" (moment: u16, round: u8) {
+  walked = Trip(["HE"], Taboo {})
+  (film, length) = (play(walked), walked.end() + pause)
+  time = Int(moment) % length
+  expect film.at(Int(round) * length + time) == film.at(time)
+}
+
 // Between the heading and the grass's lower edge.
 const meadow = Bounds { left: 0.0, top: 146.0, right: 1200.0, bottom: 755.0 }
 
