@@ -93,9 +93,12 @@ fn Film.animated(self, track: Track, inner: [Shape]) -> Text {
   effect = track.effect
   length = if track.repeats { track.end() } else { @length }
 
+  // A short loop starts again with the film, or it would be out of step the next time round.
+  cue = if track.repeats { attribute("begin", "film.begin+0ms") } else { "" }
+
   // SVG wants a key at each end of the animation.
   keys = [track.at(0)] + track.keys + [Key { ..track.keys[track.keys.size - 1], time: length }]
-  timing = keyframes(keys.map(it => (it.time, effect.value_of(it))), length)
+  timing = cue + keyframes(keys.map(it => (it.time, effect.value_of(it))), length)
   still = effect.value_of(track.at(@end))
   opening = if effect == :opacity {
     "<g opacity=\"{still}\"><animate attributeName=\"opacity\"{timing}/>"
