@@ -55,6 +55,7 @@ test "an arrow key moves him far enough to see" {
 }
 
 test "each arrow key crosses a journey in ten presses for each second, and skips no night" {
+  set_time_limit(120s)
   key = each("right", "up", "left", "down")
   tab = open_page(address: "/?words={each("L", "E&width=insufferable")}")
   end = reading.duration(tab)

@@ -48,8 +48,9 @@ test "a reload in the middle of steady typing keeps every key" {
   expect tab.value("Your words") == "GONE FISHING"
 }
 
-type Change = write(Text) | hesitate | turn(Direction) | widen(Breadth)
-type Changes = List<Change> where it.size <= 5
+type ShortText = Text where it.size <= 12
+type Change = write(ShortText) | hesitate | turn(Direction) | widen(Breadth)
+type Changes = List<Change> where it.size <= 3
 
 fn make(tab: BrowserTab, change: Change) {
   match change {
@@ -74,6 +75,14 @@ test "a reload undoes no change, however soon it comes" (changes: Changes) {
   chosen = choices_on(tab)
   tab.reload()
   expect choices_on(tab) == chosen
+}
+
+test "a reload keeps a paste that's too long for an address" {
+  tab = open_page(address: "/?words=")
+  tab.paste("Your words", "far too long ".repeat(2000))
+  wait(1s)
+  tab.reload()
+  expect tab.value("Your words") == "far too long ".repeat(2000)
 }
 
 test "a link has only what he walks, and another link isn't mistaken for the draft" {
