@@ -57,3 +57,12 @@ test "choosing a letter has him walk on from there" {
   expect written(tab, ".report").starts_with("The letter T") and written(tab, ".nights") == "3"
   expect tab.is_visible("Pause")
 }
+
+test "the diary's letters line up, however short their captions" {
+  tab = open_page(address: "/?words=HI+THERE&unlucky=north")
+  tab.resize(each(390, 700, 1400), 900)
+  for n in 1..=7 {
+    card = ".diary li:nth-child({n})"
+    expect tab.bounding_box(css("{card} .specimen")).x - tab.bounding_box(css(card)).x < 12.0
+  }
+}
