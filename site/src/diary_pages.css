@@ -9,7 +9,7 @@ ol {
 
 li { margin: 0 }
 
-.leaf { display: flex; align-items: center; gap: 0.5rem; height: 100%; padding-inline-start: 0.4rem }
+.leaf { display: flex; justify-content: start; align-items: center; gap: 0.5rem; height: 100%; padding-inline-start: 0.4rem }
 .leaf :global(.specimen) { flex: none; width: 6rem; height: 6rem }
 
 .account { display: grid; gap: 0.15rem; line-height: 1.3 }
