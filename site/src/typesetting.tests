@@ -59,11 +59,15 @@ fn expect_every_stroke(words: [Text]) {
 
   for index, letter in layout.letters {
     drawn = layout.course.strokes.filter(it => it.letter == index and it.is_drawn)
+    start = glyph_of(letter).runs[0][0]
     var count = 0
     for run in glyph_of(letter).runs {
       for i in 1..run.size {
         ideal_end = drawn[count].from.moved(run[i].x - run[i - 1].x, run[i].y - run[i - 1].y)
         expect drawn[count].to.distance_to(ideal_end) < 65
+
+        place_in_letter = drawn[0].from.moved(run[i].x - start.x, run[i].y - start.y)
+        expect drawn[count].to.distance_to(place_in_letter) < 65
         count += 1
       }
     }
@@ -72,7 +76,7 @@ fn expect_every_stroke(words: [Text]) {
   }
 }
 
-test "every stroke of every letter is drawn, in order and in its own shape" (
+test "every stroke of every letter is drawn, in order and in its own shape and place" (
   typed: Text,
   seed: Int,
 ) {
@@ -86,6 +90,22 @@ test "each letter is clear to the right of the one before, or below it" (typed: 
     for b in drawn.filter(it => it.letter == a.letter + 1) {
       expect b.to.x - a.to.x > 400 or b.to.y - a.to.y > 400
     }
+  }
+}
+
+test "the gap between two words is wider than a letter is high, and no other gap is" (seed: Int) {
+  words = random_words(seed)
+  drawn = lay_out(words).course.strokes.filter(it => it.is_drawn)
+  starts_word = words.flat_map(word => List.filled_by(word.size, at => at == 0))
+  letters = List.filled_by(starts_word.size, index => {
+    drawn.filter(it => it.letter == index).flat_map(it => [it.from, it.to]).sorted_by(it => it.x)
+  })
+
+  for i in 1..letters.size {
+    (before, letter) = (letters[i - 1], letters[i])
+    is_on_next_line = before.all(a => letter.all(b => b.y > a.y + 400))
+    gap = letter[0].x - before[before.size - 1].x
+    expect is_on_next_line or (gap > letter_height) == starts_word[i]
   }
 }
 
