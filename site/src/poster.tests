@@ -232,6 +232,18 @@ fn extreme_trips() -> List<Trip> {
   })
 }
 
+// Whether any of this filled outline is within so far of the spot.
+fn comes_within(distance: F64, spot: Spot, corners: [Spot]) -> Bool {
+  for i, from in corners {
+    for tenth in 0..10 {
+      on_edge = from.toward(corners[(i + 1) % corners.size], F64(tenth) / 10.0)
+      if on_edge.distance_to(spot) < distance { return true }
+    }
+  }
+
+  encloses(corners, spot)
+}
+
 fn expect_countable_cottages(walked: Trip) {
   marks = play(walked).still()
   (houses, elbows) = (houses_in(marks).map(it => bounds_of(it)), walked.journey.houses())
@@ -259,6 +271,20 @@ fn expect_countable_cottages(walked: Trip) {
 
 test "every cottage that's counted can be seen, on its own elbow" {
   expect_countable_cottages(sample_trip(each(0..40)))
+}
+
+// The wax is 100 wide.
+test "a cottage's wall or roof always reaches its elbow's wax" (seed: Int, taboo: Taboo) {
+  walked = Trip(random_words(seed), taboo)
+  marks = play(walked).still()
+  var parts = Map<Int, List<Mark>>()
+  for mark in layer(marks, "house") { parts.get_or_insert(mark.owner, []).push(mark) }
+
+  elbows = walked.journey.houses().map(it => on_paper(marks, it))
+  expect parts.size == elbows.size
+  for i, house in parts.values() {
+    expect house.any(it => comes_within(50.0 * unit_of(marks), elbows[i], it.corners()))
+  }
 }
 
 test "the cottages can be seen on the most crowded posters too" {
