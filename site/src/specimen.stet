@@ -22,7 +22,7 @@ pub view Specimen(legs: [TimedLeg]) {
     viewBox="{@frame.x} {@frame.y} {@frame.width} {@frame.height}"
     aria-hidden="true"
   >
-    <Shapes shapes={@shapes} now={legs.last()?.walk.until else 0}/>
+    <Shapes shapes={@shapes} now={legs[legs.size - 1].walk.until}/>
     <rect
       x={@frame.x / grain}
       y={@frame.y / grain}
@@ -52,7 +52,7 @@ fn frame_round(legs: [TimedLeg]) -> Frame {
 
 // The start and the length of a padded range that holds these, and has room for a whole letter.
 fn extent(values: [Int]) -> (Int, Int) {
-  (low, high) = (values.min() else 0, values.max() else 0)
+  (some(low), some(high)) = (values.min(), values.max()) else panic("a letter has some corners")
   length = max(high - low, letter_height) + 2 * padding
   ((low + high - length) / 2, length)
 }

@@ -43,7 +43,8 @@ fn height_of(lines: [Text]) -> Int { max(0, lines.size * (letter_height + line_g
 fn best_lines(words: [Text]) -> List<Text> {
   // The widest measure comes first, so that a tie goes to the fullest first line.
   choices = List.filled_by(24, i => wrap(words, (27 - i) * letter_height))
-  choices.min_by(lines => max(widest(lines), ideal_shape * height_of(lines))) else []
+  choices.min_by(lines => max(widest(lines), ideal_shape * height_of(lines)))
+    else panic("there are measures to choose from")
 }
 
 fn wrap(words: [Text], most_width: Int) -> List<Text> {
