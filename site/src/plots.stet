@@ -42,7 +42,8 @@ pub fn survey(elbows: [Point], marks: [Point], letter_count: Size) -> List<Plot>
 
       neighbors = neighbors_of(i, middles, marks)
       choices = sidesteps.map(((east, south)) => elbow.moved(east, south))
-      middles[i] = choices.min_by(it => max(0, least_width - room_at(it, neighbors))) else panic("there are sidesteps to choose from")
+      middles[i] = choices.min_by(it => max(0, least_width - room_at(it, neighbors)))
+        else panic("there are sidesteps to choose from")
     }
   }
 
