@@ -1,0 +1,81 @@
+// These measure the typefaces: which strokes each taboo bends, and where it puts their elbows.
+import ./course { Stroke }
+import ./detour { Leg }
+import ./message { Message }
+import ./taboo { Breadth, Direction }
+
+const opening_words = "BACK IN FIVE MINUTES"
+
+fn trip_for(text: Str, direction: Direction, breadth: Breadth = :customary) -> Trip {
+  Trip(Message(text).words, Taboo { direction, breadth })
+}
+
+// The legs that end at an elbow in the wax.
+fn elbows_of(walked: Trip) -> List<Leg> {
+  walked.journey.legs.filter(it => it.ends_at_house and it.stroke.is_drawn)
+}
+
+fn bent_strokes(walked: Trip) -> List<Stroke> {
+  elbows_of(walked).filter(it => it.from == it.stroke.from).map(it => it.stroke)
+}
+
+fn bent_letters(walked: Trip) -> Text {
+  strokes = bent_strokes(walked)
+  var bent = ""
+  for index, letter in walked.layout.letters {
+    if strokes.any(it => it.letter == index) { bent.push_char(letter) }
+  }
+
+  bent
+}
+
+// Which way each stroke of wax mostly goes, in order, and whether it's bent.
+fn movements(walked: Trip) -> List<Text> {
+  walked.layout.course.strokes.filter(it => it.is_drawn).map(stroke => {
+    (east, south) = (stroke.to.x - stroke.from.x, stroke.to.y - stroke.from.y)
+    across = if east > 0 { "right" } else { "left" }
+    upright = if south > 0 { "down" } else { "up" }
+    shape = if bent_strokes(walked).has(stroke) { "bent" } else { "straight" }
+    "{shape} {if east.abs() > south.abs() { across } else { upright }}"
+  })
+}
+
+test "north, south, east and west each bend all of HI THERE" {
+  (direction, strokes) =
+    each((Direction.north, 16), (Direction.south, 16), (Direction.east, 10), (Direction.west, 10))
+  walked = trip_for("HI THERE", direction)
+  expect bent_strokes(walked).size == strokes and bent_letters(walked) == "HITHERE"
+}
+
+test "each direction bends those of the opening letters that have a stroke along its line" {
+  direction = each(Direction.all)
+  expect bent_letters(trip_for(opening_words, direction)) == match direction {
+    :north | :south => "BACKINFIVEMINUTES"
+    :east | :west => "BACIFIEIUTES"
+    :southeast | :northwest => "BCKNMNUS"
+    :northeast | :southwest => "BCKMUS"
+  }
+}
+
+test "widening northwest bends more of the opening words" {
+  trips =
+    [Breadth.lax, :customary, :prudent].map(it => trip_for(opening_words, :northwest, breadth: it))
+  expect trips.map(it => bent_strokes(it).size) == [7, 10, 13]
+}
+
+test "he starts an L at its toe, if that's the unluckier end" {
+  expect movements(trip_for("L", :west)) == ["bent left", "straight up"]
+  expect movements(trip_for("L", :north)) == ["straight left", "bent up"]
+  expect movements(trip_for("L", :northeast)) == ["straight down", "straight right"]
+}
+
+test "a V is as unlucky from either end, so he starts at its top left" {
+  (south, north) = (trip_for("V", :south), trip_for("V", :north))
+  expect movements(south) == ["bent down", "straight up"] and bent_strokes(south)[0].from.x < -250
+  expect movements(north) == ["straight down", "bent up"] and bent_strokes(north)[0].to.x > 250
+}
+
+test "he walks a T's stem whichever way is unlucky" {
+  expect movements(trip_for("T", :south)) == ["straight right", "bent down"]
+  expect movements(trip_for("T", :north)) == ["straight right", "bent up"]
+}
