@@ -106,7 +106,10 @@ test "choosing a direction redraws the same words at once, and turns the compass
 
   tab.click("west")
   expect tab.is_checked("west") and not tab.is_checked("south")
-  expect legs_in_wax(tab) == 2
+
+  // Now it's the foot that has the elbow, and the last leg goes straight up the stem.
+  stem = reading.numbers_at(tab, ".poster .wax path:last-child", "d")
+  expect legs_in_wax(tab) == 3 and stem[1] - stem[3] == 1000.0
   expect tab.attribute(css(".dial .wedge"), "transform") == "rotate(270)"
   expect tab.texts(css(".almanac"))
     == ["It is the Month of the Late Reply, so he cannot go west. We made this calendar up."]

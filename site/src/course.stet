@@ -1,4 +1,4 @@
-// The way that he'd go if every direction were lucky.
+// The way that he'd go if he made no detours.
 import ./geometry { Point }
 
 // The hand on which he looks for a house, as he faces along a stroke.

@@ -20,9 +20,10 @@ test "the diary dates each letter and draws its cottages, and goes away with the
 }
 
 test "a letter has the cottages that he stayed in while he carried the crayon across it" {
-  tab = open_page(address: "/?words=H&unlucky=north")
-  expect tab.texts(css(".diary .report"))[0].starts_with("The letter H took three days.")
-  expect tab.count(css(".diary .house")) == 2
+  // Neither stroke of an X is bent, but the way from one to the other is due north.
+  tab = open_page(address: "/?words=X&unlucky=north")
+  expect tab.texts(css(".diary .report"))[0].starts_with("The letter X took two days.")
+  expect tab.count(css(".diary .wax path")) == 2 and tab.count(css(".diary .house")) == 1
 }
 
 test "in every month, a letter's picture has a cottage for each night that its caption tells of" {

@@ -2,7 +2,7 @@ import ./taboo { Taboo }
 import ./typesetting
 
 fn timetable_for(word: Text, taboo: Taboo) -> List<TimedLeg> {
-  schedule(journey.plan(taboo, typesetting.lay_out([word]).course))
+  schedule(journey.plan(taboo, typesetting.lay_out([word], taboo).course))
 }
 
 test "he does one thing at a time, and only sleeps at houses" (taboo: Taboo) {

@@ -17,9 +17,9 @@ pub type Trip {
 
 pub fn Trip.new(words: [Text], taboo: Taboo) -> Trip {
   claim result.journey.taboo == taboo
-  claim result.layout == typesetting.lay_out(words)
+  claim result.layout == typesetting.lay_out(words, taboo)
 
-  layout = typesetting.lay_out(words)
+  layout = typesetting.lay_out(words, taboo)
   planned = journey.plan(taboo, layout.course)
   Trip { layout, timetable: timetable.schedule(planned), journey: planned }
 }

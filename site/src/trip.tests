@@ -1,5 +1,4 @@
 // These measure the typefaces: which strokes each taboo bends, and where it puts their elbows.
-import ./alphabet { glyph_of }
 import ./course { Stroke }
 import ./detour { Leg }
 import ./message { Message }
@@ -80,24 +79,6 @@ test "a V is as unlucky from either end, so he starts at its top left" {
 test "he walks a T's stem whichever way is unlucky" {
   expect movements(trip_for("T", :south)) == ["straight right", "bent down"]
   expect movements(trip_for("T", :north)) == ["straight right", "bent up"]
-}
-
-test "each line is drawn from its unluckier end, and on a tie from its usual one" (
-  seed: Int,
-  taboo: Taboo,
-) {
-  walked = Trip(random_words(seed), taboo)
-  (drawn, bent) = (walked.layout.course.strokes.filter(it => it.is_drawn), bent_strokes(walked))
-  var at = 0
-  for run in walked.layout.letters.flat_map(it => glyph_of(it).runs) {
-    line = drawn[at..at + run.size - 1]
-    this_way = line.count(it => bent.has(it))
-    other_way = line.count(it => taboo.forbids(it.to, it.from))
-    usual_first_corner = line[0].from.moved(run[1].x - run[0].x, run[1].y - run[0].y)
-    is_as_usual = line[0].to.distance_to(usual_first_corner) < 65
-    expect if is_as_usual { this_way >= other_way } else { this_way > other_way }
-    at += line.size
-  }
 }
 
 test "opposite directions bend equally many strokes, and a wider taboo never bends fewer" (

@@ -3,6 +3,8 @@ import random
 import ./alphabet { glyph_of, letter_height }
 import ./course { Course }
 import ./geometry { Point }
+import ./taboo { Taboo }
+import ./trouble
 
 // The gaps are wide, since there may be houses in them.
 const letter_gap = 520
@@ -25,11 +27,16 @@ pub data Layout { course: Course, letters: List<Char>, width: Int, height: Int }
 // A character, and where its top left corner goes.
 type Placed { character: Char, corner: Point }
 
-pub fn lay_out(words: [Text]) -> Layout {
+pub fn lay_out(words: [Text], taboo: Taboo) -> Layout {
   lines = best_lines(words)
   placed = place(lines)
   letters = placed.map(it => it.character)
-  Layout { course: course_through(placed), letters, width: widest(lines), height: height_of(lines) }
+  Layout {
+    course: course_through(placed, taboo),
+    letters,
+    width: widest(lines),
+    height: height_of(lines),
+  }
 }
 
 fn advance_of(character: Char) -> Int {
@@ -75,7 +82,7 @@ fn place(lines: [Text]) -> List<Placed> {
   placed
 }
 
-fn course_through(placed: [Placed]) -> Course {
+fn course_through(placed: [Placed], taboo: Taboo) -> Course {
   (some(first), some(last)) =
     (placed.first(), placed.last()) else return Course(Point { x: 0, y: 0 })
 
@@ -86,8 +93,8 @@ fn course_through(placed: [Placed]) -> Course {
     }
 
     for run in glyph_of(letter.character).runs {
-      for step, corner in run {
-        course.go_to(letter.by_hand(corner, index), step > 0, index, letter.middle())
+      for step, corner in trouble.unluckier_way(taboo, run.map(it => letter.by_hand(it, index))) {
+        course.go_to(corner, step > 0, index, letter.middle())
       }
     }
   }

@@ -1,3 +1,4 @@
+import ./course { Stroke }
 import ./detour
 import ./message { Message }
 import ./samples { all_taboos, random_words, walkable_characters }
@@ -44,28 +45,38 @@ test "the lines read back as the words, with spaces only between them" (
 }
 
 test "no words make no course" {
-  layout = lay_out([])
+  layout = lay_out([], Taboo {})
   expect layout.course.strokes.is_empty() and layout.width == 0 and layout.height == 0
 }
 
 test "he walks up to a T, lifts the crayon between its strokes, and steps aside" {
-  strokes = lay_out(["T"]).course.strokes
+  strokes = lay_out(["T"], Taboo {}).course.strokes
   expect strokes.map(it => it.is_drawn) == [false, true, false, true, false]
 }
 
-fn expect_every_stroke(words: [Text]) {
-  layout = lay_out(words)
+// Whether these strokes begin by taking the same steps as the run, give or take the letter's tilt.
+fn traces(strokes: [Stroke], run: [Point]) -> Bool {
+  for i in 1..run.size {
+    ideal_end = strokes[i - 1].from.moved(run[i].x - run[i - 1].x, run[i].y - run[i - 1].y)
+    if strokes[i - 1].to.distance_to(ideal_end) >= 65 { return false }
+  }
+
+  true
+}
+
+fn expect_every_stroke(words: [Text], taboo: Taboo) {
+  layout = lay_out(words, taboo)
   expect layout.letters == words.join("").chars.list()
 
   for index, letter in layout.letters {
     drawn = layout.course.strokes.filter(it => it.letter == index and it.is_drawn)
-    start = glyph_of(letter).runs[0][0]
-    var count = 0
-    for run in glyph_of(letter).runs {
-      for i in 1..run.size {
-        ideal_end = drawn[count].from.moved(run[i].x - run[i - 1].x, run[i].y - run[i - 1].y)
-        expect drawn[count].to.distance_to(ideal_end) < 65
+    var count = 0, start = glyph_of(letter).runs[0][0]
+    for usual in glyph_of(letter).runs {
+      run = if traces(drawn[count..], usual) { usual } else { usual.reversed() }
+      expect traces(drawn[count..], run)
 
+      if count == 0 { start = run[0] }
+      for i in 1..run.size {
         place_in_letter = drawn[0].from.moved(run[i].x - start.x, run[i].y - start.y)
         expect drawn[count].to.distance_to(place_in_letter) < 65
         count += 1
@@ -79,13 +90,33 @@ fn expect_every_stroke(words: [Text]) {
 test "every stroke of every letter is drawn, in order and in its own shape and place" (
   typed: Text,
   seed: Int,
+  taboo: Taboo,
 ) {
-  expect_every_stroke(Message(typed + " quick").words)
-  expect_every_stroke(random_words(seed))
+  expect_every_stroke(Message(typed + " quick").words, taboo)
+  expect_every_stroke(random_words(seed), taboo)
 }
 
-test "each letter is clear to the right of the one before, or below it" (typed: Text) {
-  drawn = lay_out(Message("Wim " + typed).words).course.strokes.filter(it => it.is_drawn)
+test "each line is drawn from its unluckier end, and on a tie from its usual one" (
+  seed: Int,
+  taboo: Taboo,
+) {
+  layout = lay_out(random_words(seed), taboo)
+  drawn = layout.course.strokes.filter(it => it.is_drawn)
+  var at = 0
+  for run in layout.letters.flat_map(it => glyph_of(it).runs) {
+    line = drawn[at..at + run.size - 1]
+    this_way = line.count(it => taboo.forbids(it.from, it.to))
+    other_way = line.count(it => taboo.forbids(it.to, it.from))
+    expect if traces(line, run) { this_way >= other_way } else { this_way > other_way }
+    at += line.size
+  }
+}
+
+test "each letter is clear to the right of the one before, or below it" (
+  typed: Text,
+  taboo: Taboo,
+) {
+  drawn = lay_out(Message("Wim " + typed).words, taboo).course.strokes.filter(it => it.is_drawn)
   for a in drawn {
     for b in drawn.filter(it => it.letter == a.letter + 1) {
       expect b.to.x - a.to.x > 400 or b.to.y - a.to.y > 400
@@ -93,9 +124,12 @@ test "each letter is clear to the right of the one before, or below it" (typed: 
   }
 }
 
-test "the gap between two words is wider than a letter is high, and no other gap is" (seed: Int) {
+test "the gap between two words is wider than a letter is high, and no other gap is" (
+  seed: Int,
+  taboo: Taboo,
+) {
   words = random_words(seed)
-  drawn = lay_out(words).course.strokes.filter(it => it.is_drawn)
+  drawn = lay_out(words, taboo).course.strokes.filter(it => it.is_drawn)
   starts_word = words.flat_map(word => List.filled_by(word.size, at => at == 0))
   letters = List.filled_by(starts_word.size, index => {
     drawn.filter(it => it.letter == index).flat_map(it => [it.from, it.to]).sorted_by(it => it.x)
@@ -132,9 +166,10 @@ test "he rests clear of the last letter's houses, whichever it is and wherever i
   set_time_limit(120s)
   character = each(walkable_characters())
   for size in 1..=message.most_letters {
-    laid = lay_out([character.repeat(size)]).course
-    last_strokes = laid.strokes.filter(it => it.letter == size - 1)
+    placed = place(best_lines([character.repeat(size)]))
     for taboo in all_taboos() {
+      laid = course_through(placed, taboo)
+      last_strokes = laid.strokes.filter(it => it.letter == size - 1)
       legs = last_strokes.flat_map(it => detour.walk(taboo, it))
       expect legs.all(leg => not leg.ends_at_house or is_clear_of(leg.to, laid.end))
     }
