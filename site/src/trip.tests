@@ -93,3 +93,13 @@ test "opposite directions bend equally many strokes, and a wider taboo never ben
   expect counts[..4] == counts[4..]
   expect counts.all(by_width => by_width == by_width.sorted())
 }
+
+// How far the most distinctive of these elbows is from the nearest of the others.
+fn difference(elbows: [Leg], others: [Leg]) -> Int {
+  gaps = elbows.filter_map(elbow => others.map(it => it.to.distance_to(elbow.to)).min())
+  gaps.max() else panic("both should have some elbows")
+}
+
+test "a T's stem is bent in one way under north, and in another under south" {
+  expect difference(elbows_of(trip_for("T", :north)), elbows_of(trip_for("T", :south))) >= 100
+}
