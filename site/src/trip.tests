@@ -6,6 +6,7 @@ import ./samples { random_words }
 import ./taboo { Breadth, Direction }
 
 const opening_words = "BACK IN FIVE MINUTES"
+const capitals = "ABCDEFGHIJKLM NOPQRSTUVWXYZ"
 
 fn trip_for(text: Str, direction: Direction, breadth: Breadth = :customary) -> Trip {
   Trip(Message(text).words, Taboo { direction, breadth })
@@ -102,4 +103,29 @@ fn difference(elbows: [Leg], others: [Leg]) -> Int {
 
 test "a T's stem is bent in one way under north, and in another under south" {
   expect difference(elbows_of(trip_for("T", :north)), elbows_of(trip_for("T", :south))) >= 100
+}
+
+fn opposite_of(direction: Direction) -> Direction { Direction.all[(Int(direction) + 4) % 8] }
+
+// A letter's tilt depends on its place in the message.
+test "at 45°, E, F, H, I, L and T each have an elbow that's well away from the opposite typeface's" {
+  text = each("E", "F", "H", "I", "L", "T").repeat(message.most_letters)
+  direction = each(Direction.north, :east, :south, :west)
+  (ours, theirs) =
+    (elbows_of(trip_for(text, direction)), elbows_of(trip_for(text, opposite_of(direction))))
+  for index in 0..message.most_letters {
+    others = theirs.filter(it => it.stroke.letter == index)
+    expect difference(ours.filter(it => it.stroke.letter == index), others) >= 100
+  }
+}
+
+// Some strokes are only 150 long, and a zigzag's teeth are closer than that, so this asks less.
+test "at any width, no capital is bent alike by opposite directions" {
+  (direction, breadth) = (each(Direction.all), each(Breadth.all))
+  ours = elbows_of(trip_for(capitals, direction, breadth: breadth))
+  theirs = elbows_of(trip_for(capitals, opposite_of(direction), breadth: breadth))
+  for index in Set.of(ours.map(it => it.stroke.letter)) {
+    others = theirs.filter(it => it.stroke.letter == index)
+    expect difference(ours.filter(it => it.stroke.letter == index), others) >= 40
+  }
 }
