@@ -103,7 +103,7 @@ fn zigzag(taboo: Taboo, stroke: Stroke, nights: Int) -> List<Leg>? {
     invariant if night == nights { from == stroke.to }
 
     to = stroke.from.toward(stroke.to, night + 1, nights)
-    house = find_house(taboo, from, to, stroke.side)
+    house = find_house(taboo, from, to, stroke.side, lean_for(taboo, stroke))
     proof cuts_advance(stroke, night, nights, from, to)
     proof cuts_stay_near(stroke, night + 1, nights, to, house)
     if not (stroke.passes_within(reach, house) and stroke.passes_within(rounding, to)) {
@@ -120,12 +120,12 @@ fn zigzag(taboo: Taboo, stroke: Stroke, nights: Int) -> List<Leg>? {
 
 // Takes a point on the way, and pushes it square across the unlucky direction until the walk there
 // and the walk back have both left the wedge.
-fn find_house(taboo: Taboo, from: Point, to: Point, side: Side) -> Point {
+fn find_house(taboo: Taboo, from: Point, to: Point, side: Side, lean: Int) -> Point {
   claim not is_unlucky(taboo, from, result) and not is_unlucky(taboo, result, to)
   claim if are_within(1, from, to) { are_within(100, to, result) }
 
   direction = taboo.direction
-  turn = turning_point(taboo, from, to, side)
+  turn = turning_point(taboo, from, to, side, lean)
   needed =
     max(push_to_clear(taboo, from, turn, side.sign), push_to_clear(taboo, turn, to, -side.sign))
   push = side.sign * max(needed, min(least_elbow, from.distance_to(to) / 3))
@@ -142,8 +142,17 @@ fn push_to_clear(taboo: Taboo, from: Point, to: Point, sign: Int) -> Int {
 
 // The detour is smallest if its longer leg runs along whichever edge of the wedge the move is
 // already nearer to. The turn is kept from the very ends, where it wouldn't look like an elbow.
-fn turning_point(taboo: Taboo, from: Point, to: Point, side: Side) -> Point {
+fn turning_point(taboo: Taboo, from: Point, to: Point, side: Side, lean: Int) -> Point {
   edge = max(1, taboo.direction.along(from, to) * taboo.breadth.spread / 1000)
   percent = 50 + 50 * side.sign * taboo.direction.across(from, to) / edge
-  from.toward(to, percent.clamp(25, 75), 100)
+  leaning = percent.clamp(25, 75) + if percent > 50 { lean } else { -lean }
+  from.toward(to, leaning.clamp(10, 90), 100)
+}
+
+// Opposite directions often bend the same strokes. To keep their typefaces apart, one of each pair
+// has lopsided elbows, which turn this many hundredths of the way closer to their nearer end. Under
+// a wide taboo that costs nights, and a full lean would crowd the letters with cottages.
+fn lean_for(taboo: Taboo, stroke: Stroke) -> Int {
+  is_lopsided = stroke.is_drawn and taboo.direction is :west | :northwest | :north | :northeast
+  if not is_lopsided { 0 } else if taboo.breadth.degrees <= 75 { 22 } else { 15 }
 }

@@ -119,13 +119,18 @@ test "at 45°, E, F, H, I, L and T each have an elbow that's well away from the 
   }
 }
 
-// Some strokes are only 150 long, and a zigzag's teeth are closer than that, so this asks less.
+// An elbow can't move far on a short stroke, or among a zigzag's teeth. But most letters should
+// differ by half the width of the wax.
 test "at any width, no capital is bent alike by opposite directions" {
   (direction, breadth) = (each(Direction.all), each(Breadth.all))
   ours = elbows_of(trip_for(capitals, direction, breadth: breadth))
   theirs = elbows_of(trip_for(capitals, opposite_of(direction), breadth: breadth))
+  var differences = List<Int>()
   for index in Set.of(ours.map(it => it.stroke.letter)) {
     others = theirs.filter(it => it.stroke.letter == index)
-    expect difference(ours.filter(it => it.stroke.letter == index), others) >= 40
+    differences.push(difference(ours.filter(it => it.stroke.letter == index), others))
   }
+
+  expect differences.all(it => it >= 20)
+  expect 4 * differences.count(it => it >= 50) >= 3 * differences.size
 }
