@@ -134,3 +134,32 @@ test "at any width, no capital is bent alike by opposite directions" {
   expect differences.all(it => it >= 20)
   expect 4 * differences.count(it => it >= 50) >= 3 * differences.size
 }
+
+// Whether this is the stem of an I or a T, or the bar of an H, going by its shape alone.
+fn crosses_its_letter(walked: Trip, stroke: Stroke) -> Bool {
+  is_upright = (stroke.to.y - stroke.from.y).abs() > (stroke.to.x - stroke.from.x).abs()
+  letter = walked.layout.letters[stroke.letter]
+  stroke.is_drawn and if is_upright { letter is 'I' | 'T' } else { letter == 'H' }
+}
+
+// How far a leg ends from the nearest point of its stroke, which may be one of its ends.
+fn straying_of(leg: Leg) -> F64 {
+  (from, to) = (leg.stroke.from, leg.stroke.to)
+  (east, south) = (F64(to.x - from.x), F64(to.y - from.y))
+  (x, y) = (F64(leg.to.x - from.x), F64(leg.to.y - from.y))
+  part = ((x * east + y * south) / (east * east + south * south)).clamp(0.0, 1.0)
+  (x - part * east).hypot(y - part * south)
+}
+
+fn expect_slender(walked: Trip, count: Int) {
+  expect bent_strokes(walked).count(it => crosses_its_letter(walked, it)) == count
+  for elbow in elbows_of(walked).filter(it => crosses_its_letter(walked, it.stroke)) {
+    expect straying_of(elbow) <= 1000.0 / 6.0
+  }
+}
+
+test "the widest taboo doesn't make an E of an I, or an M of an H" {
+  (text, direction) =
+    each((opening_words, Direction.south), ("HI THERE HELLO MATHEW", Direction.east))
+  expect_slender(trip_for(text, direction, breadth: :insufferable), 4)
+}
