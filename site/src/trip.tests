@@ -163,3 +163,34 @@ test "the widest taboo doesn't make an E of an I, or an M of an H" {
     each((opening_words, Direction.south), ("HI THERE HELLO MATHEW", Direction.east))
   expect_slender(trip_for(text, direction, breadth: :insufferable), 4)
 }
+
+test "from 75°, every I, T and H keeps within a sixth of its stem or bar, however it's tilted" {
+  letter = each("I", "T", "H")
+  (direction, breadth) = (each(Direction.all), each(Breadth.prudent, :devout, :insufferable))
+  is_bent = match direction {
+    :north | :south => letter != "H"
+    :east | :west => letter == "H"
+    else => breadth.degrees > 90
+  }
+
+  walked = trip_for(letter.repeat(message.most_letters), direction, breadth: breadth)
+  expect_slender(walked, if is_bent { message.most_letters } else { 0 })
+}
+
+test "every other stroke keeps the big elbows that it would have outside any letter" (
+  seed: Int,
+  taboo: Taboo,
+) {
+  walked = Trip(Message("HIT " + random_words(seed).join(" ")).words, taboo)
+  for stroke in walked.layout.course.strokes {
+    if taboo.breadth.degrees >= 75 and crosses_its_letter(walked, stroke) { continue }
+    plain = Stroke {
+      from: stroke.from,
+      to: stroke.to,
+      is_drawn: stroke.is_drawn,
+      side: stroke.side,
+    }
+
+    expect detour.walk(taboo, stroke).map(it => it.to) == detour.walk(taboo, plain).map(it => it.to)
+  }
+}
