@@ -16,6 +16,10 @@ pub fn glyph_of(character: Char) -> read Glyph {
   glyph_for(character) else panic("there's no glyph for this character")
 }
 
+// Whether this run is the stem of an I or a T, or the bar of an H. Those cross the middle of their
+// letters, where a broad zigzag would make an E of the I, or an M of the H.
+pub fn is_slender(character: Char, run: Size) -> Bool { character is 'H' | 'I' | 'T' and run == 1 }
+
 fn read_glyphs(text: Str) -> Map<Char, Glyph> {
   var found = Map<Char, Glyph>()
   for line in text.lines() {

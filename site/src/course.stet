@@ -7,14 +7,20 @@ pub table Side | sign: Int {
   right        | 1
 }
 
+pub fn Side.other(self) -> Side {
+  if self == :left { :right } else { :left }
+}
+
 // One straight move. Where it isn't drawn, he carries the crayon. `letter` is the position in the
-// message of the letter that he's drawing, or is on his way to.
+// message of the letter that he's drawing, or is on his way to. He keeps closer to a slender
+// stroke, since its letter would otherwise look like another.
 pub data Stroke {
   from: Point,
   to: Point,
   is_drawn: Bool = true,
   letter: Size = 0,
   side: Side = :right,
+  is_slender: Bool = false,
 }
 
 // How far a point is to the right of the stroke's line, multiplied by the stroke's length.
@@ -42,6 +48,31 @@ pub fn Stroke.passes_within(self, reach: Int, point: Point) -> Bool {
     and min(@from.y, @to.y) - reach <= point.y <= max(@from.y, @to.y) + reach
 }
 
+// Whether a point is within `reach` of the stroke itself. Past its ends, that's stricter than
+// `is_near`.
+pub spec fn is_hugging(stroke: Stroke, reach: Int, point: Point) -> Bool {
+  (from, to) = (stroke.from, stroke.to)
+  (east, south) = (to.x - from.x, to.y - from.y)
+  offset = east * (point.y - from.y) - south * (point.x - from.x)
+  past = overshoot(stroke, point)
+  offset * offset + past * past <= reach * reach * (east * east + south * south)
+}
+
+// How far a point is past either end of the stroke, multiplied by the stroke's length.
+pub spec fn overshoot(stroke: Stroke, point: Point) -> Int {
+  max(0, max(-progress(stroke, point), progress(stroke, point) - progress(stroke, stroke.to)))
+}
+
+pub fn Stroke.is_hugged_by(self, reach: Int, point: Point) -> Bool {
+  claim result == is_hugging(self, reach, point)
+
+  (east, south, offset) = (@to.x - @from.x, @to.y - @from.y, @offset_of(point))
+  along = east * (point.x - @from.x) + south * (point.y - @from.y)
+  whole = east * east + south * south
+  past = max(0, max(-along, along - whole))
+  offset * offset + past * past <= reach * reach * whole
+}
+
 // Whether `later` is further along the stroke than `earlier`, and isn't past its end.
 pub spec fn gains_ground(stroke: Stroke, earlier: Point, later: Point) -> Bool {
   progress(stroke, earlier) < progress(stroke, later) <= progress(stroke, stroke.to)
@@ -61,16 +92,23 @@ pub type Course { pub readonly strokes: List<Stroke>, pub readonly end: Point }
 pub fn Course.new(start: Point) -> Course { Course { strokes: [], end: start } }
 
 // Any detour will bend away from `middle`, which keeps the inside of a letter clear.
-pub fn Course.go_to(edit self, to: Point, is_drawn: Bool, letter: Size, middle: Point) {
+pub fn Course.go_to(
+  edit self,
+  to: Point,
+  is_drawn: Bool,
+  letter: Size,
+  middle: Point,
+  is_slender: Bool = false,
+) {
   claim @end == to
   claim @strokes.size == old @strokes.size + if to == old @end { 0 } else { 1 }
   claim @strokes[..old @strokes.size] == old @strokes
   claim every added in @strokes[old @strokes.size..] {
-    added == Stroke { from: old @end, to, is_drawn, letter, side: added.side }
+    added == Stroke { from: old @end, to, is_drawn, letter, side: added.side, is_slender }
   }
 
   if to == @end { return }
-  stroke = Stroke { from: @end, to, is_drawn, letter }
+  stroke = Stroke { from: @end, to, is_drawn, letter, is_slender }
   @strokes.push(Stroke {
     ..stroke,
     side: if stroke.offset_of(middle) > 0 { :left } else { :right },

@@ -1,7 +1,7 @@
 // How he gets along one stroke. If it points an unlucky way, he heads off at an angle, stays the
 // night, and comes back to it from there. The court called this katatagae.
 import ./alphabet
-import ./course { Side, Stroke, gains_ground, is_near }
+import ./course { Side, Stroke, gains_ground, is_hugging, is_near, overshoot, progress }
 import ./geometry { Point }
 import ./taboo { Taboo, is_unlucky }
 
@@ -10,12 +10,16 @@ part proofs/detour
 // No house is further than this from its stroke, which is a quarter of a letter's height.
 pub const reach = 250
 
+// Under a wide taboo, a slender stroke's houses are no further than this, which is a sixth.
+const slender_reach = 166
+
 // Positions are whole numbers, so one that's on a slanting stroke may miss it by this much.
 pub const rounding = 2
 
-// The planner and its claims share those two limits, so this keeps them from being loosened
+// The planner and its claims share those limits, so this keeps them from being loosened
 // together.
 claim 4 * reach <= alphabet.letter_height and 500 * rounding <= alphabet.letter_height
+claim 6 * slender_reach <= alphabet.letter_height
 
 // A smaller elbow might satisfy the diviner, but nobody else would notice it.
 const least_elbow = 150
@@ -27,6 +31,15 @@ pub data Leg { from: Point, to: Point, ends_at_house: Bool, stroke: Stroke }
 pub spec fn is_proper(taboo: Taboo, leg: Leg) -> Bool {
   not is_unlucky(taboo, leg.from, leg.to)
     and is_near(leg.stroke, if leg.ends_at_house { reach } else { rounding }, leg.to)
+    and if leg.ends_at_house and is_held_close(taboo, leg.stroke) {
+      is_hugging(leg.stroke, slender_reach, leg.to)
+    } else {
+      true
+    }
+}
+
+fn is_held_close(taboo: Taboo, stroke: Stroke) -> Bool {
+  stroke.is_slender and taboo.breadth.degrees >= 75
 }
 
 // A stroke's last leg.
@@ -103,10 +116,15 @@ fn zigzag(taboo: Taboo, stroke: Stroke, nights: Int) -> List<Leg>? {
     invariant if night == nights { from == stroke.to }
 
     to = stroke.from.toward(stroke.to, night + 1, nights)
-    house = find_house(taboo, from, to, stroke.side, lean_for(taboo, stroke))
+    house = find_house(taboo, from, to, side_for(taboo, stroke, night), lean_for(taboo, stroke))
     proof cuts_advance(stroke, night, nights, from, to)
     proof cuts_stay_near(stroke, night + 1, nights, to, house)
     if not (stroke.passes_within(reach, house) and stroke.passes_within(rounding, to)) {
+      return none
+    }
+
+    proof small_detours_hug(stroke, night + 1, nights, to, house)
+    if is_held_close(taboo, stroke) and not stroke.is_hugged_by(slender_reach, house) {
       return none
     }
 
@@ -118,11 +136,18 @@ fn zigzag(taboo: Taboo, stroke: Stroke, nights: Int) -> List<Leg>? {
   legs
 }
 
+// A slender stem has its houses on each side in turn, since a row down one side would make a
+// bracket of an I. The bar of an H doesn't, since it would then look like the middle of a W.
+fn side_for(taboo: Taboo, stroke: Stroke, night: Int) -> Side {
+  takes_turns = is_held_close(taboo, stroke) and taboo.direction is :north | :south
+  if takes_turns and night % 2 == 1 { stroke.side.other() } else { stroke.side }
+}
+
 // Takes a point on the way, and pushes it square across the unlucky direction until the walk there
 // and the walk back have both left the wedge.
 fn find_house(taboo: Taboo, from: Point, to: Point, side: Side, lean: Int) -> Point {
   claim not is_unlucky(taboo, from, result) and not is_unlucky(taboo, result, to)
-  claim if are_within(1, from, to) { are_within(100, to, result) }
+  claim if are_within(1, from, to) { are_within(50, to, result) }
 
   direction = taboo.direction
   turn = turning_point(taboo, from, to, side, lean)

@@ -92,9 +92,10 @@ fn course_through(placed: [Placed], taboo: Taboo) -> Course {
       return_carriage(edit course, placed[index - 1], letter, index)
     }
 
-    for run in glyph_of(letter.character).runs {
+    for at, run in glyph_of(letter.character).runs {
+      is_slender = alphabet.is_slender(letter.character, at)
       for step, corner in trouble.unluckier_way(taboo, run.map(it => letter.by_hand(it, index))) {
-        course.go_to(corner, step > 0, index, letter.middle())
+        course.go_to(corner, step > 0, index, letter.middle(), is_slender: is_slender)
       }
     }
   }

@@ -37,7 +37,7 @@ proof fn shares_grow(length: Int, part: Int, whole: Int) {
 
   spec share = length * part / whole
   spec next = length * (part + 1) / whole
-  claim length * share <= length * next <= length * length
+  claim 0 <= length * share <= length * next <= length * length
   claim if whole <= magnitude(length) { length * share < length * next }
   claim if whole >= magnitude(length) { -1 <= next - share <= 1 }
 }
@@ -54,6 +54,27 @@ proof fn cuts_stay_near(stroke: Stroke, part: Int, whole: Int, cut: Point, house
   if are_within(100, cut, house) {
     sidestep_is_bounded(east, south, house.x - cut.x, house.y - cut.y, 100)
     small_offset_is_near(stroke, house, 125)
+  }
+}
+
+proof fn small_detours_hug(stroke: Stroke, part: Int, whole: Int, cut: Point, house: Point) {
+  require 0 < part <= whole and is_cut(stroke, part, whole, cut)
+  claim if are_within(50, cut, house) { is_hugging(stroke, slender_reach, house) }
+
+  spec east = stroke.to.x - stroke.from.x
+  spec south = stroke.to.y - stroke.from.y
+  spec offset = east * (house.y - stroke.from.y) - south * (house.x - stroke.from.x)
+  if are_within(50, cut, house) {
+    rounding_is_slight(east, south, part, whole)
+    sidestep_is_bounded(east, south, house.x - cut.x, house.y - cut.y, 50)
+    square_is_bounded(offset, 51, east, south)
+
+    // The cut isn't past either end, so the house is only as far past as it is from the cut.
+    shares_grow(east, part - 1, whole)
+    shares_grow(south, part - 1, whole)
+    prove 0 <= progress(stroke, cut) <= progress(stroke, stroke.to)
+    sidestep_is_bounded(east, south, cut.y - house.y, house.x - cut.x, 50)
+    square_is_bounded(overshoot(stroke, house), 50, east, south)
   }
 }
 
