@@ -1,7 +1,8 @@
 // These read the poster back from the page, and hold it to the brief's rules.
 import test_tabs { css }
 import ./reading { degrees_off, duration, numbers_at, open_page, show_moment, written }
-import ./taboo { Breadth, Direction }
+import ./taboo { Breadth, Direction, Taboo }
+import ./trip { Trip }
 
 with test_tabs
 
@@ -69,6 +70,33 @@ test "the captions follow him from letter to letter, and then sum up" {
     "The message took four days. He considers this prompt.",
   ]
   expect written(tab, ".aside") == "At no point, technically, did he go south."
+}
+
+test "he's setting out until he has finished the B, and only then is it reported" {
+  tab = open_page()
+  legs = Trip(["BACK", "IN", "FIVE", "MINUTES"], Taboo {}).legs_of(0)
+  first_night = legs.first_where(it => it.leg.ends_at_house) else panic("a B has a stem")
+  finished = legs[legs.size - 1].walk.until
+  for (time, total) in [(0, "0"), (first_night.night.from + 100, "1"), (finished - 1, "2")] {
+    show_moment(tab, time)
+    expect written(tab, ".report") == "He is setting out." and written(tab, ".nights") == total
+  }
+
+  show_moment(tab, finished)
+  expect written(tab, ".report").starts_with("The letter B took three days.")
+  expect written(tab, ".nights") == "2"
+}
+
+test "a last letter is reported for two seconds once it's whole, and then the message is" {
+  tab = open_page(address: "/?words=E")
+  tab.click("Finish")
+  expect written(tab, ".report") == "The message took three days. He considers this prompt."
+  last_wax = numbers_at(tab, ".poster .wax path:last-child", "d")
+  for earlier in [1, 1000, 2000] {
+    show_moment(tab, duration(tab) - earlier)
+    expect written(tab, ".report") == "The letter E took three days. His host was adequate."
+    expect numbers_at(tab, ".poster .wax path:last-child", "d") == last_wax
+  }
 }
 
 test "the poster names the taboo, and admits that its calendar is invented" {

@@ -2,6 +2,7 @@
 import codec
 import ./alphabet { glyph_of }
 import ./geometry { Point }
+import ./handwriting { Hand }
 import ./message { Message }
 import ./player { Mark, Player, Spot, encloses }
 import ./reading { degrees_off, numbers_in }
@@ -210,6 +211,29 @@ test "a saved poster holds for seven seconds, fades, and begins again on a clean
   clean = film.at(end + pause)
   expect clean.all(it => it.class is not ("wax" | "streaks" | "footprints" | "house"))
   expect total_in(clean) == 0 and clean.map(it => it.outline) == film.at(0).map(it => it.outline)
+}
+
+fn reports(marks: [Mark], text: Str) -> Bool {
+  :group(group) = Hand { size: 1.0 }.write(text, 0.0, 0.0) else panic("it's a group")
+  [:path(outline, _)] = group.shapes else panic("it's one path")
+  layer(marks, "report").map(it => it.outline) == [outline]
+}
+
+test "in every round, a saved E is reported for two seconds once it's whole, and then summed up" {
+  walked = Trip(["E"], Taboo {})
+  film = play(walked)
+  start = each(0, 1, 50) * (walked.end() + pause)
+  last_wax = walked.timetable.last_where(it => it.leg.stroke.is_drawn) else panic("an E has wax")
+  (whole, end) = (start + last_wax.walk.until, start + walked.end())
+  expect [start, whole - 1].all(time => reports(film.at(time), "He is setting out."))
+  for marks in [film.at(whole + 1), film.at(whole + 2001), film.at(end - 1)] {
+    expect reports(marks, "The letter E took three days. His host was adequate.")
+    expect layer(marks, "wax") == layer(film.still(), "wax")
+  }
+
+  for marks in [film.at(end + 1), film.at(end + hold - 1), film.still()] {
+    expect reports(marks, "The message took three days. He considers this prompt.")
+  }
 }
 
 test "every round of a saved poster is just like the first" (moment: u16, round: u8) {
