@@ -147,6 +147,8 @@ test "on a phone, nothing runs off the side, and the caption is repeated in larg
   tab.resize(360, 740)
   tab.type("Your words", "ELEVENSES")
   expect not tab.overflows_horizontally(css("html"))
+  expect tab.texts(css(".subtitle")) == ["He is setting out."]
+  reading.show_moment(tab, 6000)
   expect tab.texts(css(".subtitle")) == ["The letter E took three days. His host was adequate."]
 }
 

@@ -1,12 +1,13 @@
 // An account of the journey, with an entry for each letter.
 import ./remarks
+import ./scene
 import ./taboo { Taboo }
 import ./timetable { Span, TimedLeg }
 import ./trip { Trip }
 
 // `nights` are spent between the letter's first wax and its last. `road_nights` are spent getting
 // to it, or stepping aside at the very end. `day` is the one on which he first puts the crayon
-// down.
+// down. `span` runs from when he heads for it until he has finished its wax and reached its houses.
 pub data Entry {
   key index: Size,
   letter: Char,
@@ -30,7 +31,7 @@ pub fn entries(trip: Trip) -> List<Entry> {
       letter,
       span: Span {
         from: if index == 0 { 0 } else { legs[0].walk.from },
-        until: legs[legs.size - 1].walk.until,
+        until: timetable.done_by(legs),
       },
       day: day + nights_in(legs[..first]),
       nights,
@@ -75,7 +76,23 @@ pub fn Entry.caption(self) -> Caption {
 
 fn Entry.pick(self, choices: [Str]) -> Text { choices[@mood.floor_mod(choices.size)] }
 
-// What the poster says once he has stopped.
+// What the poster says, and when. A letter's caption waits until all that it tells of has happened.
+pub fn commentary(trip: Trip) -> List<(Span, Caption)> {
+  var said = List<(Span, Caption)>(), from = 0, caption = first_word
+  for entry in entries(trip) {
+    said.push((Span { from, until: entry.span.until }, caption))
+    from = entry.span.until
+    caption = entry.caption()
+  }
+
+  said.push((Span { from, until: trip.end() }, caption))
+  said.push((Span { from: trip.end(), until: scene.forever }, last_word(trip)))
+  said
+}
+
+const first_word = Caption { report: "He is setting out.", aside: "He foresees no difficulty." }
+
+// What the finished poster says.
 pub fn last_word(trip: Trip) -> Caption {
   if trip.layout.letters.is_empty() {
     return Caption {

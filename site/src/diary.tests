@@ -20,7 +20,10 @@ test "nights on the way to a letter aren't blamed on it" {
   expect entry.caption().aside.starts_with("He also spent one night on the road. ")
 }
 
-test "the diary accounts for every night and every moment" (typed: Text, taboo: Taboo) {
+test "the diary accounts for every night, and every moment until the last letter is done" (
+  typed: Text,
+  taboo: Taboo,
+) {
   walked = Trip(Message("So " + typed).words, taboo)
   written = entries(walked)
   expect written.sum(it => it.nights + it.road_nights) == walked.journey.houses().size
@@ -31,7 +34,11 @@ test "the diary accounts for every night and every moment" (typed: Text, taboo: 
     now = entry.span.until
   }
 
-  expect now == walked.end()
+  // All that's left is to step aside.
+  expect walked.timetable.all(
+    it => it.walk.until <= now or not (it.leg.stroke.is_drawn or it.leg.ends_at_house)
+  )
+  expect walked.timetable.any(it => it.walk.until == now)
 }
 
 test "the days and nights that the captions tell of add up to the total" (seed: Int, taboo: Taboo) {

@@ -55,7 +55,8 @@ test "choosing a letter has him walk on from there" {
   tab.type("Your words", "LET")
   tab.click("Pause")
   tab.click(css(".diary li:nth-child(3) button"))
-  expect written(tab, ".report").starts_with("The letter T") and written(tab, ".nights") == "3"
+  expect written(tab, ".report").starts_with("The letter E") and written(tab, ".nights") == "3"
+  expect tab.count(css(".poster .wax path")) == 3 + 7
   expect tab.is_visible("Pause")
 }
 

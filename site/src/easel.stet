@@ -44,10 +44,12 @@ view Poster() {
 
 // On a phone, the poster's own caption is too small to read.
 view Subtitle() {
-  live entry = studio.entries.first_where(it => it.span.has(studio.now))
-  live caption = @entry?.caption() else diary.last_word(studio.trip)
+  live commentary = diary.commentary(studio.trip)
+  live report = @commentary
+    .first_where(((span, _)) => span.has(studio.now))
+    .map(((_, caption)) => caption.report)
 
-  <p class="subtitle">{@caption.report}</p>
+  <p class="subtitle">{@report else panic("there's always a caption")}</p>
 }
 
 view Playback() {
@@ -57,7 +59,7 @@ view Playback() {
     if studio.is_walking {
       studio.pause_at(studio.now)
     } else {
-      studio.set_out(from: if studio.has_arrived { 0 } else { studio.now })
+      studio.set_out(from: if studio.is_finished { 0 } else { studio.now })
     }
   }
 
@@ -77,7 +79,7 @@ view Playback() {
     <button class="play" disabled={@is_blank} on.click={play_or_pause()}>
       if studio.is_walking {
         <Icon name={icons.pause}/>"Pause"
-      } else if studio.has_arrived {
+      } else if studio.is_finished {
         <Icon name={icons.footprints}/>"Walk it"
       } else {
         <Icon name={icons.play}/>"Carry on"
@@ -93,7 +95,7 @@ view Playback() {
       on.input={studio.pause_at(value)}
       on.keydown={step_by_arrow(event)}
     />
-    <button disabled={studio.has_arrived} on.click={studio.finish()}>
+    <button disabled={studio.is_finished} on.click={studio.finish()}>
       <Icon name={icons.skip_forward}/>"Finish"
     </button>
   </div>

@@ -56,14 +56,17 @@ test "the finished poster counts a night for each stem, and two if a crossbar me
 
 test "the captions follow him from letter to letter, and then sum up" {
   tab = open_page()
+  tab.resize(360, 740)
   tab.type("Your words", "E-L")
   var reports = List<Text>()
   for tenth in 0..=10 {
     show_moment(tab, duration(tab) * tenth / 10)
     if reports.last() != written(tab, ".report") { reports.push(written(tab, ".report")) }
+    expect tab.texts(css(".subtitle")) == [written(tab, ".report")]
   }
 
   expect reports == [
+    "He is setting out.",
     "The letter E took three days. His host was adequate.",
     "The - sign was done in a day.",
     "The letter L took two days. There was a goose.",

@@ -27,13 +27,10 @@ pub fn heading(taboo: Taboo) -> List<Shape> {
   ]
 }
 
-// Each letter's caption shows while he's walking it.
 pub fn captions(trip: Trip) -> List<Shape> {
   claim are_decoration(result)
 
-  var shapes = diary.entries(trip).map(entry => Shape.during(entry.span, lines_of(entry.caption())))
-  shapes.push(scene.from_time(trip.end(), lines_of(diary.last_word(trip))))
-  shapes
+  diary.commentary(trip).map(((span, caption)) => Shape.during(span, lines_of(caption)))
 }
 
 fn lines_of(caption: Caption) -> List<Shape> {

@@ -19,8 +19,8 @@ pub live trip = Trip(@message.words, @taboo)
 pub live picture = poster.compose(@trip)
 pub live entries = diary.entries(@trip)
 pub live now = min(@elapsed, @trip.end())
-pub live has_arrived = @elapsed >= @trip.end()
-pub live is_walking = not (@is_paused or @has_arrived)
+pub live is_finished = @elapsed >= @trip.end()
+pub live is_walking = not (@is_paused or @is_finished)
 
 fn prefers_stillness() -> Bool { Window.matches_media("(prefers-reduced-motion: reduce)") }
 

@@ -10,7 +10,7 @@ import ./timetable { Span }
 const admiring_time = 7000
 const fading_time = 500
 
-// `end` is when the journey is over, and `length` is when it starts again.
+// `end` is when the poster is finished, and `length` is when it starts again.
 type Film { end: Int, length: Int }
 
 pub fn write(title: Str, picture: [Shape], end: Int) -> Text {

@@ -38,6 +38,15 @@ pub fn ends_of_wax(legs: [TimedLeg]) -> (Size, Size) {
   (first, last)
 }
 
+// When he has finished all the wax on these legs, and reached all their houses.
+pub fn done_by(legs: [TimedLeg]) -> Int {
+  deeds = legs.filter(it => it.leg.stroke.is_drawn or it.leg.ends_at_house)
+  deeds.map(it => it.walk.until).max() else panic("a letter has some wax")
+}
+
+// A caption stays for two seconds at least. The rest allows for a late frame.
+pub const reading_time = 2200
+
 const opening = 600
 const units_a_second = 2400
 
@@ -49,14 +58,21 @@ pub fn schedule(journey: Journey) -> List<TimedLeg> {
   claim is_in_order(result)
 
   night_time = night_time_for(journey.nights())
-  speeds = letter_speeds(journey.legs, night_time)
+  speeds = letter_speeds(journey.legs, night_time, least_letter_time)
+
+  // The last letter's caption doesn't wait for him to step aside, so he may have to go slower
+  // still.
+  last_wax = journey.legs.find_last_where(it => it.stroke.is_drawn) else -1
+  limits = letter_speeds(journey.legs[..last_wax + 1], night_time, reading_time)
+
   var timed = List<TimedLeg>(), now = opening
   for leg in journey.legs {
     invariant is_in_order(timed) and now > 0
     invariant if timed.last() is some(last) { last.night.until == now }
 
     speed = speeds.get(leg.stroke.letter) else panic("every letter has a speed")
-    arrival = now + 1 + leg.from.distance_to(leg.to) * 1000 / speed
+    limit = limits.get(leg.stroke.letter) else panic("a letter has some wax")
+    arrival = now + 1 + leg.from.distance_to(leg.to) * 1000 / min(speed, limit)
     morning = arrival + if leg.ends_at_house { night_time } else { 0 }
     timed.push(TimedLeg {
       leg,
@@ -73,7 +89,7 @@ pub fn schedule(journey: Journey) -> List<TimedLeg> {
 // Nights pass more quickly when there are many, but never so quickly that they'd flicker.
 fn night_time_for(nights: Size) -> Int { (25_000 / max(1, nights)).clamp(400, 1200) }
 
-fn letter_speeds(legs: [Leg], night_time: Int) -> Map<Int, Int> {
+fn letter_speeds(legs: [Leg], night_time: Int, least_time: Int) -> Map<Int, Int> {
   claim every _, speed in result { speed > 0 }
 
   var distances = Map<Int, Int>(), nights = Map<Int, Int>()
@@ -84,7 +100,7 @@ fn letter_speeds(legs: [Leg], night_time: Int) -> Map<Int, Int> {
 
   var speeds = Map<Int, Int>()
   for letter, distance in distances {
-    time_to_fill = max(1, least_letter_time - (nights.get(letter) else 0) * night_time)
+    time_to_fill = max(1, least_time - (nights.get(letter) else 0) * night_time)
     speeds[letter] = (distance * 1000 / time_to_fill).clamp(1, units_a_second)
   }
 

@@ -2,7 +2,7 @@
 import ./detour { finished_strokes }
 import ./journey { Journey }
 import ./taboo { Taboo }
-import ./timetable { TimedLeg, is_in_order, nights_by }
+import ./timetable { TimedLeg, done_by, is_in_order, nights_by, reading_time }
 import ./typesetting { Layout }
 
 pub type Trip {
@@ -44,11 +44,12 @@ pub fn Trip.dusks(self) -> List<Int> {
   @timetable.filter(it => it.leg.ends_at_house).map(it => it.night.from)
 }
 
-// When he takes his last step.
+// When the poster is finished. He has stopped, and there's been time to read about the last letter.
 pub fn Trip.end(self) -> Int {
   // So the finished poster has every line and every cottage.
   claim every it in @timetable { it.night.until <= result }
   claim nights_by(@timetable, result) == @journey.legs.count(leg => leg.ends_at_house)
 
-  @timetable.last()?.walk.until else 0
+  last = @timetable.last() else return 0
+  max(last.walk.until, done_by(@timetable) + reading_time)
 }
