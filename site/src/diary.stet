@@ -2,7 +2,7 @@
 import ./remarks
 import ./scene
 import ./taboo { Taboo }
-import ./timetable { Span, TimedLeg }
+import ./timetable { Span, TimedLeg, nights_by }
 import ./trip { Trip }
 
 // `nights` are spent between the letter's first wax and its last. `road_nights` are spent getting
@@ -21,18 +21,28 @@ pub data Entry {
 pub data Caption { report: Text, aside: Text }
 
 pub fn entries(trip: Trip) -> List<Entry> {
+  claim result.size == trip.layout.letters.size
+  claim every index, entry in result {
+    entry.index == index and has_happened(trip, entry, entry.span.until)
+  }
+
   var written = List<Entry>(), day = 1
   for index, letter in trip.layout.letters {
+    invariant every entry in written { has_happened(trip, entry, entry.span.until) }
+
     legs = trip.legs_of(index)
+    done = timetable.done_by(legs)
+    prove every it in legs {
+      if it.leg.ends_at_house { it.night.from <= done }
+    }
+
+    prove nights_in(legs) == nights_by(legs, done)
     (first, last) = timetable.ends_of_wax(legs)
     nights = nights_in(legs[first..=last])
     written.push(Entry {
       index,
       letter,
-      span: Span {
-        from: if index == 0 { 0 } else { legs[0].walk.from },
-        until: timetable.done_by(legs),
-      },
+      span: Span { from: if index == 0 { 0 } else { legs[0].walk.from }, until: done },
       day: day + nights_in(legs[..first]),
       nights,
       road_nights: nights_in(legs) - nights,
@@ -43,6 +53,15 @@ pub fn entries(trip: Trip) -> List<Entry> {
   }
 
   written
+}
+
+// By this time the letter's wax is finished, and each night in its entry is at a house that he has
+// reached.
+spec fn has_happened(trip: Trip, entry: Entry, now: Int) -> Bool {
+  legs = trip.timetable.filter(it => it.leg.stroke.letter == entry.index)
+  entry.nights + entry.road_nights == nights_by(legs, now) and every it in legs {
+    if it.leg.stroke.is_drawn { it.walk.until <= now }
+  }
 }
 
 fn nights_in(legs: [TimedLeg]) -> Int { legs.count(it => it.leg.ends_at_house) }
@@ -78,6 +97,13 @@ fn Entry.pick(self, choices: [Str]) -> Text { choices[@mood.floor_mod(choices.si
 
 // What the poster says, and when. A letter's caption waits until all that it tells of has happened.
 pub fn commentary(trip: Trip) -> List<(Span, Caption)> {
+  claim result.size == trip.layout.letters.size + 2
+  claim every index, entry in entries(trip) {
+    result[index + 1].1 == entry.caption() and has_happened(trip, entry, result[index + 1].0.from)
+  }
+
+  claim nights_by(trip.timetable, result[result.size - 1].0.from) == trip.journey.nights()
+
   var said = List<(Span, Caption)>(), from = 0, caption = first_word
   for entry in entries(trip) {
     said.push((Span { from, until: entry.span.until }, caption))

@@ -40,6 +40,10 @@ pub fn ends_of_wax(legs: [TimedLeg]) -> (Size, Size) {
 
 // When he has finished all the wax on these legs, and reached all their houses.
 pub fn done_by(legs: [TimedLeg]) -> Int {
+  claim every it in legs {
+    if it.leg.stroke.is_drawn or it.leg.ends_at_house { it.walk.until <= result }
+  }
+
   deeds = legs.filter(it => it.leg.stroke.is_drawn or it.leg.ends_at_house)
   deeds.map(it => it.walk.until).max() else panic("a letter has some wax")
 }
