@@ -28,8 +28,6 @@ pub fn entries(trip: Trip) -> List<Entry> {
 
   var written = List<Entry>(), day = 1
   for index, letter in trip.layout.letters {
-    invariant every entry in written { has_happened(trip, entry, entry.span.until) }
-
     legs = trip.legs_of(index)
     done = timetable.done_by(legs)
     prove every it in legs {

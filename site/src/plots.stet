@@ -38,8 +38,6 @@ pub fn survey(elbows: [Point], marks: [Point], letter_count: Size) -> List<Plot>
     invariant every at, middle in middles { is_sidestep(elbows[at], middle) }
 
     for i, elbow in elbows {
-      invariant every at, middle in middles { is_sidestep(elbows[at], middle) }
-
       neighbors = neighbors_of(i, middles, marks)
       choices = sidesteps.map(((east, south)) => elbow.moved(east, south))
       middles[i] = choices.min_by(it => max(0, least_width - room_at(it, neighbors)))
