@@ -72,7 +72,7 @@ view Playback() {
     }
 
     press.prevent_default()
-    studio.pause_at((studio.now + step).clamp(0, studio.trip.end()))
+    studio.pause_at((studio.now + step).clamp(0, studio.end))
   }
 
   <div class="playback">
@@ -89,7 +89,7 @@ view Playback() {
       type="range"
       aria-label="How far he has got"
       min="0"
-      max={studio.trip.end()}
+      max={studio.end}
       disabled={@is_blank}
       value={studio.now}
       on.input={studio.pause_at(value)}

@@ -18,8 +18,9 @@ pub live message = Message(@typed)
 pub live trip = Trip(@message.words, @taboo)
 pub live picture = poster.compose(@trip)
 pub live entries = diary.entries(@trip)
-pub live now = min(@elapsed, @trip.end())
-pub live is_finished = @elapsed >= @trip.end()
+pub live end = @trip.end()
+pub live now = min(@elapsed, @end)
+pub live is_finished = @elapsed >= @end
 pub live is_walking = not (@is_paused or @is_finished)
 
 fn prefers_stillness() -> Bool { Window.matches_media("(prefers-reduced-motion: reduce)") }
