@@ -111,3 +111,13 @@ test "a mangled link falls back on the usual taboo" {
   expect tab.value("Your words") == "hi"
   expect tab.is_checked("south") and tab.is_visible("customary, 45°")
 }
+
+test "a linked L starts from its unluckier end on the poster, in its typeface and in the diary" {
+  tab = open_page(address: "/?words=L&unlucky=west&width=customary")
+  tab.click("Finish")
+  for picture in [".poster", ".typefaces [aria-pressed=true]", ".diary"] {
+    first_leg = reading.numbers_at(tab, "{picture} .wax path:first-child", "d")
+    expect first_leg[0] > 250.0 and first_leg[1] > 950.0
+    expect tab.count(css("{picture} .wax path")) == 3
+  }
+}
