@@ -7,10 +7,6 @@ pub table Side | sign: Int {
   right        | 1
 }
 
-pub fn Side.other(self) -> Side {
-  if self == :left { :right } else { :left }
-}
-
 // One straight move. Where it isn't drawn, he carries the crayon. `letter` is the position in the
 // message of the letter that he's drawing, or is on his way to. He keeps closer to a slender
 // stroke, since its letter would otherwise look like another.
@@ -91,7 +87,8 @@ pub type Course { pub readonly strokes: List<Stroke>, pub readonly end: Point }
 
 pub fn Course.new(start: Point) -> Course { Course { strokes: [], end: start } }
 
-// Any detour will bend away from `middle`, which keeps the inside of a letter clear.
+// Unless the stroke is slender, any detour will bend away from `middle`, which keeps the inside of a
+// letter clear.
 pub fn Course.go_to(
   edit self,
   to: Point,

@@ -116,7 +116,8 @@ fn zigzag(taboo: Taboo, stroke: Stroke, nights: Int) -> List<Leg>? {
     invariant if night == nights { from == stroke.to }
 
     to = stroke.from.toward(stroke.to, night + 1, nights)
-    house = find_house(taboo, from, to, side_for(taboo, stroke, night), lean_for(taboo, stroke))
+    side = side_for(taboo, stroke, night, nights)
+    house = find_house(taboo, from, to, side, lean_for(taboo, stroke))
     proof cuts_advance(stroke, night, nights, from, to)
     proof cuts_stay_near(stroke, night + 1, nights, to, house)
     if not (stroke.passes_within(reach, house) and stroke.passes_within(rounding, to)) {
@@ -136,11 +137,29 @@ fn zigzag(taboo: Taboo, stroke: Stroke, nights: Int) -> List<Leg>? {
   legs
 }
 
-// A slender stem has its houses on each side in turn, since a row down one side would make a
-// bracket of an I. The bar of an H doesn't, since it would then look like the middle of a W.
-fn side_for(taboo: Taboo, stroke: Stroke, night: Int) -> Side {
-  takes_turns = is_held_close(taboo, stroke) and taboo.direction is :north | :south
-  if takes_turns and night % 2 == 1 { stroke.side.other() } else { stroke.side }
+// Opposite directions often bend the same strokes. To keep their typefaces apart, one of each pair
+// has lopsided elbows, which turn this many hundredths of the way closer to their nearer end. Under
+// a wide taboo that costs nights, and a full lean would crowd the letters with cottages.
+fn lean_for(taboo: Taboo, stroke: Stroke) -> Int {
+  if stroke.is_slender or not stroke.is_drawn { return 0 }
+  is_lopsided = taboo.direction is :west | :northwest | :north | :northeast
+  if not is_lopsided { 0 } else if taboo.breadth.degrees <= 75 { 22 } else { 15 }
+}
+
+// A slender stroke has no outside to bend toward, so he picks a hand by the letter's place. He faces
+// the other way under the opposite taboo, which gives a mirror image.
+fn side_for(taboo: Taboo, stroke: Stroke, night: Int, nights: Int) -> Side {
+  if not stroke.is_slender { return stroke.side }
+
+  // A row of houses down one side would make a bracket of an I, so a stem has them on each side in
+  // turn, from the top. The bar of an H doesn't, since it would then look like the middle of a W.
+  turns = match taboo.direction {
+    :south => night
+    :north => nights - 1 - night
+    else => 0
+  }
+
+  if (stroke.letter + turns) % 2 == 0 { :right } else { :left }
 }
 
 // Takes a point on the way, and pushes it square across the unlucky direction until the walk there
@@ -172,12 +191,4 @@ fn turning_point(taboo: Taboo, from: Point, to: Point, side: Side, lean: Int) ->
   percent = 50 + 50 * side.sign * taboo.direction.across(from, to) / edge
   leaning = percent.clamp(25, 75) + if percent > 50 { lean } else { -lean }
   from.toward(to, leaning.clamp(10, 90), 100)
-}
-
-// Opposite directions often bend the same strokes. To keep their typefaces apart, one of each pair
-// has lopsided elbows, which turn this many hundredths of the way closer to their nearer end. Under
-// a wide taboo that costs nights, and a full lean would crowd the letters with cottages.
-fn lean_for(taboo: Taboo, stroke: Stroke) -> Int {
-  is_lopsided = stroke.is_drawn and taboo.direction is :west | :northwest | :north | :northeast
-  if not is_lopsided { 0 } else if taboo.breadth.degrees <= 75 { 22 } else { 15 }
 }

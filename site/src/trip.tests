@@ -183,7 +183,12 @@ test "every other stroke keeps the big elbows that it would have outside any let
 ) {
   walked = Trip(Message("HIT " + random_words(seed).join(" ")).words, taboo)
   for stroke in walked.layout.course.strokes {
-    if taboo.breadth.degrees >= 75 and crosses_its_letter(walked, stroke) { continue }
+    if crosses_its_letter(walked, stroke) {
+      // Under a narrow taboo, one big elbow is enough.
+      expect taboo.breadth.degrees >= 75 or detour.walk(taboo, stroke).size <= 2
+      continue
+    }
+
     plain = Stroke {
       from: stroke.from,
       to: stroke.to,
