@@ -87,8 +87,8 @@ pub type Course { pub readonly strokes: List<Stroke>, pub readonly end: Point }
 
 pub fn Course.new(start: Point) -> Course { Course { strokes: [], end: start } }
 
-// Unless the stroke is slender, any detour will bend away from `middle`, which keeps the inside of a
-// letter clear.
+// Unless the stroke is slender, any detour will bend away from `middle`, which keeps the inside of
+// a letter clear.
 pub fn Course.go_to(
   edit self,
   to: Point,

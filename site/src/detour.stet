@@ -146,8 +146,8 @@ fn lean_for(taboo: Taboo, stroke: Stroke) -> Int {
   if not is_lopsided { 0 } else if taboo.breadth.degrees <= 75 { 22 } else { 15 }
 }
 
-// A slender stroke has no outside to bend toward, so he picks a hand by the letter's place. He faces
-// the other way under the opposite taboo, which gives a mirror image.
+// A slender stroke has no outside to bend toward, so he picks a hand by the letter's place. He
+// faces the other way under the opposite taboo, which gives a mirror image.
 fn side_for(taboo: Taboo, stroke: Stroke, night: Int, nights: Int) -> Side {
   if not stroke.is_slender { return stroke.side }
 

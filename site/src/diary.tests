@@ -1,9 +1,8 @@
-import ./message { Message }
 import ./reading { number_after }
-import ./samples { random_words }
+import ./samples { lines_of, random_lines }
 
 test "the letter E takes three days, and his host is adequate" {
-  written = entries(Trip(Message("BACK IN FIVE MINUTES").words, Taboo {}))
+  written = entries(Trip(lines_of("BACK IN FIVE MINUTES"), Taboo {}))
   expect written[9].caption().report == "The letter E took three days. His host was adequate."
 }
 
@@ -24,7 +23,7 @@ test "the diary accounts for every night, and every moment until the last letter
   typed: Text,
   taboo: Taboo,
 ) {
-  walked = Trip(Message("So " + typed).words, taboo)
+  walked = Trip(lines_of("So " + typed), taboo)
   written = entries(walked)
   expect written.sum(it => it.nights + it.road_nights) == walked.journey.houses().size
 
@@ -42,7 +41,7 @@ test "the diary accounts for every night, and every moment until the last letter
 }
 
 test "the days and nights that the captions tell of add up to the total" (seed: Int, taboo: Taboo) {
-  walked = Trip(random_words(seed), taboo)
+  walked = Trip(random_lines(seed), taboo)
   told = entries(walked).map(it => it.caption()).sum(caption => {
     days = number_after(" took ", caption.report) else 1
     days - 1 + (number_after("He also spent ", caption.aside) else 0)

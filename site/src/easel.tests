@@ -77,7 +77,7 @@ test "the captions follow him from letter to letter, and then sum up" {
 
 test "he's setting out until he has finished the B, and only then is it reported" {
   tab = open_page()
-  legs = Trip(["BACK", "IN", "FIVE", "MINUTES"], Taboo {}).legs_of(0)
+  legs = Trip(["BACK IN", "FIVE", "MINUTES"], Taboo {}).legs_of(0)
   first_night = legs.first_where(it => it.leg.ends_at_house) else panic("a B has a stem")
   finished = legs[legs.size - 1].walk.until
   for (time, total) in [(0, "0"), (first_night.night.from + 100, "1"), (finished - 1, "2")] {

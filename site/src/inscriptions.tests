@@ -1,6 +1,6 @@
 import ./reading { number_after }
 import ./remarks
-import ./samples { all_taboos, random_words, walkable_characters }
+import ./samples { all_taboos, random_lines, walkable_characters }
 
 test "the longest captions can be written, and fit across the poster" {
   for host in remarks.on_hosts {
@@ -45,7 +45,7 @@ test "the captions so far never tell of more nights than the total shows" (
   seed: Int,
   taboo: Taboo,
 ) {
-  walked = Trip(random_words(seed), taboo)
+  walked = Trip(random_lines(seed), taboo)
   totals = nights_total(walked)
   var told = 0
   for (time, caption) in captions_seen(walked) {
@@ -74,7 +74,7 @@ test "a caption comes with its letter's last wax or house, and stays for two sec
   seed: Int,
   taboo: Taboo,
 ) {
-  expect_timely_captions(Trip(random_words(seed), taboo))
+  expect_timely_captions(Trip(random_lines(seed), taboo))
 }
 
 // A small last mark may be less than half of the way from the letter before to where he stops.

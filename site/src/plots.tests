@@ -1,5 +1,5 @@
 import ./message
-import ./samples { all_taboos, random_words, walkable_characters }
+import ./samples { all_taboos, lines_of, random_lines, walkable_characters }
 import ./taboo { Taboo }
 import ./trip { Trip }
 
@@ -25,8 +25,8 @@ test "dots, quotes and hyphens are small marks, and no part of an E is" {
   expect legs.map(it => small_marks(it).size) == [0, 1, 2, 2, 1]
 }
 
-fn expect_room_for_all(words: [Text], taboo: Taboo) {
-  walked = Trip(words, taboo)
+fn expect_room_for_all(lines: [Text], taboo: Taboo) {
+  walked = Trip(lines, taboo)
   elbows = walked.journey.houses()
   plots = survey(elbows, small_marks(walked.journey.legs), walked.layout.letters.size)
   expect plots.size == elbows.size
@@ -40,7 +40,7 @@ fn expect_room_for_all(words: [Text], taboo: Taboo) {
 
 test "under every taboo, each cottage covers its elbow and none hides another" {
   text = each("THE QUICK BROWN FOX JUMPS OVER A LAZY DOG", `0123456789 .,:;!?'"-+=/()<>&#@`)
-  expect_room_for_all(text.words().list().map(it => "{it}"), each(all_taboos()))
+  expect_room_for_all(lines_of(text), each(all_taboos()))
 }
 
 // A letter's tilt depends on its place in the message, and decides where its elbows are.
@@ -48,10 +48,10 @@ test "no cottage hides another, for any character at any place in a message" {
   set_time_limit(120s)
   taboo = each(all_taboos())
   for character in walkable_characters() {
-    expect_room_for_all([character.repeat(message.most_letters)], taboo)
+    expect_room_for_all(lines_of(character.repeat(message.most_letters)), taboo)
   }
 }
 
 test "no cottage hides another, whatever the message" (seed: Int, taboo: Taboo) {
-  expect_room_for_all(random_words(seed), taboo)
+  expect_room_for_all(random_lines(seed), taboo)
 }

@@ -3,10 +3,10 @@ import codec
 import ./alphabet { glyph_of }
 import ./geometry { Point }
 import ./handwriting { Hand }
-import ./message { Message }
+import ./message
 import ./player { Mark, Player, Spot, encloses }
 import ./reading { degrees_off, numbers_in }
-import ./samples { all_taboos, random_words, walkable_characters }
+import ./samples { all_taboos, lines_of, random_lines, walkable_characters }
 import ./svg_file
 import ./taboo { Direction, Taboo }
 
@@ -17,7 +17,7 @@ const pause = 7500
 fn play(walked: Trip) -> Player { Player(svg_file.write("", compose(walked), walked.end())) }
 
 // Each taboo gets a message of its own.
-fn sample_trip(number: Int) -> Trip { Trip(random_words(number), all_taboos()[number]) }
+fn sample_trip(number: Int) -> Trip { Trip(random_lines(number), all_taboos()[number]) }
 
 fn layer(marks: [Mark], class: Str) -> List<Mark> { marks.filter(it => it.class == class) }
 
@@ -124,7 +124,8 @@ fn unit_of(marks: [Mark]) -> F64 {
 }
 
 test "each time round, the trail grows from under his feet, and the total counts the houses" {
-  walked = Trip(["WE", "EAT", "LATE"], Taboo { direction: each(:south, :west), breadth: :prudent })
+  walked =
+    Trip(lines_of("WE EAT LATE"), Taboo { direction: each(:south, :west), breadth: :prudent })
   film = play(walked)
   start = each(0, 1, 50) * (walked.end() + pause)
   var nights = 0
@@ -249,7 +250,7 @@ const meadow = Bounds { left: 0.0, top: 146.0, right: 1200.0, bottom: 755.0 }
 // The messages that are the widest, the tallest and the longest to walk.
 fn extreme_trips() -> List<Trip> {
   ["W".repeat(48), "W ".repeat(48), "WWWWWWW ".repeat(7), "#".repeat(48), "."].flat_map(text => {
-    [Direction.south, :east].map(direction => Trip(Message(text).words, Taboo {
+    [Direction.south, :east].map(direction => Trip(lines_of(text), Taboo {
       direction,
       breadth: :insufferable,
     }))
@@ -299,7 +300,7 @@ test "every cottage that's counted can be seen, on its own elbow" {
 
 // The wax is 100 wide.
 test "a cottage's wall or roof always reaches its elbow's wax" (seed: Int, taboo: Taboo) {
-  walked = Trip(random_words(seed), taboo)
+  walked = Trip(random_lines(seed), taboo)
   marks = play(walked).still()
   var parts = Map<Int, List<Mark>>()
   for mark in layer(marks, "house") { parts.get_or_insert(mark.owner, []).push(mark) }
@@ -362,7 +363,7 @@ test "under every taboo, the cottages bury no part of any character" {
 }
 
 test "the cottages bury no part of any message" (seed: Int, taboo: Taboo) {
-  expect_every_run_to_show(Trip(random_words(seed), taboo))
+  expect_every_run_to_show(Trip(random_lines(seed), taboo))
 }
 
 test "the words fit the meadow, and there's one caption at a time, which fits the paper" {
@@ -405,7 +406,7 @@ test "the paper's grain hides less than a fifth of what's under it" {
 test "even the longest walks are over in half an hour" {
   taboo = each(all_taboos())
   for character in walkable_characters() {
-    expect Trip(List.filled(message.most_letters, character), taboo).end()
+    expect Trip(lines_of("{character} ".repeat(message.most_letters)), taboo).end()
       < 1_800_000
       < scene.forever
   }

@@ -1,6 +1,7 @@
 // Messages and taboos for the tests to try. Generated text is mostly short, and much of it can't be
 // walked, so these are made from the characters that he knows.
 import random
+import ./line_breaks
 import ./message { Message }
 import ./taboo { Breadth, Direction, Taboo }
 
@@ -13,8 +14,11 @@ pub fn walkable_characters() -> List<Text> {
   List.filled_by(128, code => "{Char(u8(code))}").filter(it => Message(it).words == [it])
 }
 
+// The poster's lines, when this is typed.
+pub fn lines_of(typed: Str) -> List<Text> { line_breaks.best_lines(Message(typed).words) }
+
 // Up to the longest message that he'll walk, in anything from one word to a word for each letter.
-pub fn random_words(seed: Int) -> List<Text> {
+pub fn random_lines(seed: Int) -> List<Text> {
   characters = walkable_characters()
   var dice = random.new(seed), typed = ""
   word_size = [1, 3, 5, 8, 100][dice.below(5)]
@@ -23,7 +27,7 @@ pub fn random_words(seed: Int) -> List<Text> {
     if dice.below(word_size) == 0 { typed += " " }
   }
 
-  Message(typed).words
+  lines_of(typed)
 }
 
 expect all_taboos().size == 40 and walkable_characters().size >= 55

@@ -1,5 +1,6 @@
 // The page's state: what he's been asked to write, and how far he has got.
 import ./diary
+import ./line_breaks
 import ./links
 import ./message { Message }
 import ./poster
@@ -15,7 +16,8 @@ var elapsed = if prefers_stillness() { scene.forever } else { 0 }
 var is_paused = false
 
 pub live message = Message(@typed)
-pub live trip = Trip(@message.words, @taboo)
+pub live lines = line_breaks.best_lines(@message.words)
+pub live trip = Trip(@lines, @taboo)
 pub live picture = poster.compose(@trip)
 pub live entries = diary.entries(@trip)
 pub live end = @trip.end()

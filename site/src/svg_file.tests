@@ -1,10 +1,11 @@
 import html { Tag }
 import ./reading { degrees_off, numbers_in }
+import ./samples { lines_of }
 import ./taboo { Direction, Taboo }
 import ./trip { Trip }
 
 fn saved(words: [Text], taboo: Taboo = Taboo {}) -> Text {
-  walked = Trip(words, taboo)
+  walked = Trip(lines_of(words.join(" ")), taboo)
   write(words.join(" "), poster.compose(walked), walked.end())
 }
 

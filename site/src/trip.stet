@@ -1,4 +1,4 @@
-// All that follows from some words and a taboo.
+// All that follows from some lines of words and a taboo.
 import ./detour { finished_strokes }
 import ./journey { Journey }
 import ./taboo { Taboo }
@@ -15,11 +15,11 @@ pub type Trip {
   claim @timetable.map(it => it.leg) == @journey.legs
   claim is_in_order(@timetable)
 
-pub fn Trip.new(words: [Text], taboo: Taboo) -> Trip {
+pub fn Trip.new(lines: [Text], taboo: Taboo) -> Trip {
   claim result.journey.taboo == taboo
-  claim result.layout == typesetting.lay_out(words, taboo)
+  claim result.layout == typesetting.lay_out(lines, taboo)
 
-  layout = typesetting.lay_out(words, taboo)
+  layout = typesetting.lay_out(lines, taboo)
   planned = journey.plan(taboo, layout.course)
   Trip { layout, timetable: timetable.schedule(planned), journey: planned }
 }

@@ -1,15 +1,15 @@
 // These measure the typefaces: which strokes each taboo bends, and where it puts their elbows.
 import ./course { Stroke }
 import ./detour { Leg }
-import ./message { Message }
-import ./samples { random_words }
+import ./message
+import ./samples { lines_of, random_lines }
 import ./taboo { Breadth, Direction }
 
 const opening_words = "BACK IN FIVE MINUTES"
 const capitals = "ABCDEFGHIJKLM NOPQRSTUVWXYZ"
 
 fn trip_for(text: Str, direction: Direction, breadth: Breadth = :customary) -> Trip {
-  Trip(Message(text).words, Taboo { direction, breadth })
+  Trip(lines_of(text), Taboo { direction, breadth })
 }
 
 // The legs that end at an elbow in the wax.
@@ -87,7 +87,7 @@ test "opposite directions bend equally many strokes, and a wider taboo never ben
 ) {
   counts = Direction.all.map(direction => {
     Breadth.all.map(
-      breadth => bent_strokes(Trip(random_words(seed), Taboo { direction, breadth })).size
+      breadth => bent_strokes(Trip(random_lines(seed), Taboo { direction, breadth })).size
     )
   })
 
@@ -181,7 +181,7 @@ test "every other stroke keeps the big elbows that it would have outside any let
   seed: Int,
   taboo: Taboo,
 ) {
-  walked = Trip(Message("HIT " + random_words(seed).join(" ")).words, taboo)
+  walked = Trip(lines_of("HIT " + random_lines(seed).join(" ")), taboo)
   for stroke in walked.layout.course.strokes {
     if crosses_its_letter(walked, stroke) {
       // Under a narrow taboo, one big elbow is enough.

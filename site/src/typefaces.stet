@@ -19,7 +19,7 @@ pub view Typefaces() {
 }
 
 view Typeface(taboo: Taboo) {
-  live walked = Trip(studio.message.words, taboo)
+  live walked = Trip(studio.lines, taboo)
   live sample_size = min(sample_letters, studio.message.words.first()?.size else 0)
 
   fn choose() {

@@ -34,7 +34,7 @@ test "each typeface shows all of a word's cottages, but for those before and aft
 
 test "every direction bends some of the wax, and no two bend it alike" {
   elbows = Direction.all.map(direction => {
-    legs = Trip(["BACK", "IN", "FIVE", "MINUTES"], Taboo { direction }).journey.legs
+    legs = Trip(["BACK IN", "FIVE", "MINUTES"], Taboo { direction }).journey.legs
     legs.filter(leg => leg.ends_at_house and leg.stroke.is_drawn).map(leg => leg.to)
   })
 

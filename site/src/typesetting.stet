@@ -1,4 +1,4 @@
-// Sets words in centered lines, and lays one unbroken course through all their strokes.
+// Centers lines of words, and lays one unbroken course through all their strokes.
 import random
 import ./alphabet { glyph_of, letter_height }
 import ./course { Course }
@@ -14,12 +14,6 @@ const line_gap = 760
 // He starts and ends this far from the words, so that he doesn't stand in front of them.
 const margin = 600
 
-// A word that's longer than this is broken across lines.
-const longest_word = 16
-
-// The words are as large as they can be in a space that's this many times as wide as it's high.
-const ideal_shape = 2
-
 // `letters` leaves out the spaces. The words run from -width / 2 to width / 2, and from 0 down to
 // `height`.
 pub data Layout { course: Course, letters: List<Char>, width: Int, height: Int }
@@ -27,8 +21,7 @@ pub data Layout { course: Course, letters: List<Char>, width: Int, height: Int }
 // A character, and where its top left corner goes.
 type Placed { character: Char, corner: Point }
 
-pub fn lay_out(words: [Text], taboo: Taboo) -> Layout {
-  lines = best_lines(words)
+pub fn lay_out(lines: [Text], taboo: Taboo) -> Layout {
   placed = place(lines)
   letters = placed.map(it => it.character)
   Layout {
@@ -43,30 +36,11 @@ fn advance_of(character: Char) -> Int {
   letter_gap + if character == ' ' { space_width } else { glyph_of(character).width }
 }
 
-fn width_of(line: Str) -> Int { line.chars.list().sum(advance_of) - letter_gap }
-fn widest(lines: [Text]) -> Int { lines.map(line => width_of(line)).max() else 0 }
-fn height_of(lines: [Text]) -> Int { max(0, lines.size * (letter_height + line_gap) - line_gap) }
+pub fn width_of(line: Str) -> Int { line.chars.list().sum(advance_of) - letter_gap }
+pub fn widest(lines: [Text]) -> Int { lines.map(line => width_of(line)).max() else 0 }
 
-fn best_lines(words: [Text]) -> List<Text> {
-  // The widest measure comes first, so that a tie goes to the fullest first line.
-  choices = List.filled_by(24, i => wrap(words, (27 - i) * letter_height))
-  choices.min_by(lines => max(widest(lines), ideal_shape * height_of(lines)))
-    else panic("there are measures to choose from")
-}
-
-fn wrap(words: [Text], most_width: Int) -> List<Text> {
-  var lines = List<Text>()
-  for word in words {
-    for at, piece in word.bytes.chunks(longest_word).map(it => it.utf8_lossy()) {
-      if at == 0 and lines.last() is some(line) and width_of("{line} {piece}") <= most_width {
-        lines[lines.size - 1] += " {piece}"
-      } else {
-        lines.push(piece)
-      }
-    }
-  }
-
-  lines
+pub fn height_of(lines: [Text]) -> Int {
+  max(0, lines.size * (letter_height + line_gap) - line_gap)
 }
 
 fn place(lines: [Text]) -> List<Placed> {

@@ -1,48 +1,9 @@
 import ./course { Stroke }
 import ./detour
-import ./message { Message }
-import ./samples { all_taboos, random_words, walkable_characters }
+import ./message
+import ./samples { all_taboos, lines_of, random_lines, walkable_characters }
 import ./taboo { Taboo }
 import ./trip { Trip }
-
-test "words are broken into the lines that let them be largest" {
-  expect best_lines(["BACK", "IN", "FIVE", "MINUTES"]) == ["BACK IN", "FIVE", "MINUTES"]
-  expect best_lines(["I", "DO"]) == ["I DO"]
-  expect best_lines(["W".repeat(20)]) == ["W".repeat(16), "WWWW"]
-}
-
-test "a long word gets no gap in its middle, even if a line has room for all of it" {
-  expect best_lines(["CONGRATULATIONS", "!".repeat(20)]).all(line => not line.contains("! !"))
-}
-
-// A wide word makes lines that are long enough for two pieces of a narrow one.
-table Build | letter: Str {
-  narrow    | "!"
-  middling  | "1"
-  wide      | "W"
-}
-
-type WordSize = Int where 1 <= it <= 24
-
-// The space after a word may become the end of a line, and a line may end inside a long word.
-test "the lines read back as the words, with spaces only between them" (
-  shapes: [(Build, WordSize); 3],
-) {
-  words = shapes.map(((build, size)) => build.letter.repeat(size))
-  typed = words.join(" ")
-  var at = 0
-  for line in best_lines(words) {
-    expect typed[at..].starts_with(line)
-    at += line.size
-    if typed[at..].starts_with(" ") {
-      at += 1
-    } else {
-      expect at == typed.size or line.words().list().last()?.size == 16
-    }
-  }
-
-  expect at == typed.size
-}
 
 test "no words make no course" {
   layout = lay_out([], Taboo {})
@@ -64,9 +25,9 @@ fn traces(strokes: [Stroke], run: [Point]) -> Bool {
   true
 }
 
-fn expect_every_stroke(words: [Text], taboo: Taboo) {
-  layout = lay_out(words, taboo)
-  expect layout.letters == words.join("").chars.list()
+fn expect_every_stroke(lines: [Text], taboo: Taboo) {
+  layout = lay_out(lines, taboo)
+  expect layout.letters == lines.join("").replace(" ", "").chars.list()
 
   for index, letter in layout.letters {
     drawn = layout.course.strokes.filter(it => it.letter == index and it.is_drawn)
@@ -92,15 +53,15 @@ test "every stroke of every letter is drawn, in order and in its own shape and p
   seed: Int,
   taboo: Taboo,
 ) {
-  expect_every_stroke(Message(typed + " quick").words, taboo)
-  expect_every_stroke(random_words(seed), taboo)
+  expect_every_stroke(lines_of(typed + " quick"), taboo)
+  expect_every_stroke(random_lines(seed), taboo)
 }
 
 test "each line is drawn from its unluckier end, and on a tie from its usual one" (
   seed: Int,
   taboo: Taboo,
 ) {
-  layout = lay_out(random_words(seed), taboo)
+  layout = lay_out(random_lines(seed), taboo)
   drawn = layout.course.strokes.filter(it => it.is_drawn)
   var at = 0
   for run in layout.letters.flat_map(it => glyph_of(it).runs) {
@@ -116,7 +77,7 @@ test "each letter is clear to the right of the one before, or below it" (
   typed: Text,
   taboo: Taboo,
 ) {
-  drawn = lay_out(Message("Wim " + typed).words, taboo).course.strokes.filter(it => it.is_drawn)
+  drawn = lay_out(lines_of("Wim " + typed), taboo).course.strokes.filter(it => it.is_drawn)
   for a in drawn {
     for b in drawn.filter(it => it.letter == a.letter + 1) {
       expect b.to.x - a.to.x > 400 or b.to.y - a.to.y > 400
@@ -128,8 +89,9 @@ test "the gap between two words is wider than a letter is high, and no other gap
   seed: Int,
   taboo: Taboo,
 ) {
-  words = random_words(seed)
-  drawn = lay_out(words, taboo).course.strokes.filter(it => it.is_drawn)
+  lines = random_lines(seed)
+  words = lines.flat_map(line => line.words().list())
+  drawn = lay_out(lines, taboo).course.strokes.filter(it => it.is_drawn)
   starts_word = words.flat_map(word => List.filled_by(word.size, at => at == 0))
   letters = List.filled_by(starts_word.size, index => {
     drawn.filter(it => it.letter == index).flat_map(it => [it.from, it.to]).sorted_by(it => it.x)
@@ -166,7 +128,7 @@ test "he rests clear of the last letter's houses, whichever it is and wherever i
   set_time_limit(120s)
   character = each(walkable_characters())
   for size in 1..=message.most_letters {
-    placed = place(best_lines([character.repeat(size)]))
+    placed = place(lines_of(character.repeat(size)))
     for taboo in all_taboos() {
       laid = course_through(placed, taboo)
       last_strokes = laid.strokes.filter(it => it.letter == size - 1)
@@ -177,6 +139,6 @@ test "he rests clear of the last letter's houses, whichever it is and wherever i
 }
 
 test "he rests clear of the houses on the lines above too" (seed: Int, taboo: Taboo) {
-  walked = Trip(random_words(seed), taboo)
+  walked = Trip(random_lines(seed), taboo)
   expect walked.journey.houses().all(it => is_clear_of(it, walked.layout.course.end))
 }
