@@ -41,7 +41,7 @@ h1 svg { display: block; width: 100%; max-width: 20rem }
 .controls :is(label, legend) { font-size: 1rem; font-weight: 700 }
 
 .words { display: grid; gap: 0.3rem }
-.words input { background: var(--paper); font-size: 1.1rem; letter-spacing: 0.04em }
+.words textarea { field-sizing: fixed; background: var(--paper); font-size: 1.1rem; line-height: 1.2; letter-spacing: 0.04em }
 
 .keepsakes { display: grid; grid-template-columns: auto auto; gap: 0.5rem }
 .keepsakes button { min-height: 2.6rem }

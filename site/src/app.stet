@@ -28,7 +28,7 @@ view Page() {
         <Keepsakes/>
       </div>
     </div>
-    if not studio.message.words.is_empty() {
+    if not studio.message.rows.is_empty() {
       <Typefaces/>
       <DiaryPages/>
     }

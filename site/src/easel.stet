@@ -53,7 +53,7 @@ view Subtitle() {
 }
 
 view Playback() {
-  live is_blank = studio.message.words.is_empty()
+  live is_blank = studio.message.rows.is_empty()
 
   fn play_or_pause() {
     if studio.is_walking {

@@ -7,10 +7,10 @@ import ./svg_file
 
 pub view Keepsakes() {
   <div class="keepsakes">
-    <button class="primary" disabled={studio.message.words.is_empty()} on.click={save()}>
+    <button class="primary" disabled={studio.message.rows.is_empty()} on.click={save()}>
       <Icon name={icons.download}/>"Save the poster"
     </button>
-    <button disabled={studio.message.words.is_empty()} on.click={copy_link()}>
+    <button disabled={studio.message.rows.is_empty()} on.click={copy_link()}>
       <Icon name={icons.link}/>"Copy a link"
     </button>
     <p class="hint">

@@ -1,3 +1,6 @@
+import ./message { Message }
+import ./samples { lines_of, random_text }
+
 test "words are broken into the lines that let them be largest" {
   expect best_lines(["BACK", "IN", "FIVE", "MINUTES"]) == ["BACK IN", "FIVE", "MINUTES"]
   expect best_lines(["I", "DO"]) == ["I DO"]
@@ -35,4 +38,48 @@ test "the lines read back as the words, with spaces only between them" (
   }
 
   expect at == typed.size
+}
+
+test "typed rows are kept, where he would have broken one row elsewhere" {
+  expect lines_of("Gone to lunch.\nBack at 1:30") == ["GONE TO LUNCH.", "BACK AT 1:30"]
+  expect lines_of("Gone to lunch. Back at 1:30") == ["GONE TO", "LUNCH. BACK", "AT 1:30"]
+  expect lines_of("I\nDO") == ["I", "DO"]
+}
+
+test "a row of over 20 characters continues below, from the last space that fits" {
+  expect lines_of("BACK  IN  FIVE  MINUTES\nHONEST") == ["BACK IN FIVE MINUTES", "HONEST"]
+  expect lines_of("BACK IN FIVE MINUTES!\nHONEST") == ["BACK IN FIVE", "MINUTES!", "HONEST"]
+  expect lines_of("PLEASE KNOCK AND WAIT OUTSIDE\nTHANKS")
+    == ["PLEASE KNOCK AND", "WAIT OUTSIDE", "THANKS"]
+}
+
+test "a continuation doesn't count toward the six rows" {
+  expect lines_of("PLEASE KNOCK AND WAIT OUTSIDE\nB\nC\nD\nE\nF")
+    == ["PLEASE KNOCK AND", "WAIT OUTSIDE", "B", "C", "D", "E", "F"]
+}
+
+test "a word of over 16 letters is broken, even in a row that has room for it" {
+  expect lines_of("A MISUNDERSTANDINGS\nOK") == ["A MISUNDERSTANDING", "S", "OK"]
+}
+
+test "he chooses the breaks whenever just one row is left" {
+  expect lines_of("BACK IN FIVE MINUTES" + each("\n", "\n南")) == ["BACK IN", "FIVE", "MINUTES"]
+  expect lines_of("WWWW ".repeat(12) + "\nTOO LATE") == lines_of("WWWW ".repeat(12))
+}
+
+// This follows the rule a character at a time. It's for rows with no word that has to be broken.
+fn continued(row: Str) -> List<Text> {
+  if row.size <= 20 { return [row] }
+  space = row[..21].find_last(' ') else panic("no word is that long")
+  ["{row[..space]}"] + continued(row[space + 1..])
+}
+
+test "typed rows are never joined, and are only broken as the rule says" (seed: Int) {
+  rows = Message("GO\n" + random_text(seed)).rows
+  lines = lines_for(rows)
+  expect lines.all(line => line.size <= 20 and line.words().list().all(it => it.size <= 16))
+  expect lines.join("").replace(" ", "") == rows.flat_map(row => row).join("")
+  if rows.all(row => row.all(word => word.size <= 16)) {
+    expect lines == rows.flat_map(row => continued(row.join(" ")))
+  }
 }

@@ -1,35 +1,71 @@
-// Turns what someone typed into words that he can walk.
+// Turns what someone typed into rows of words that he can walk.
 import unicode
 import ./alphabet { glyph_for }
 
 // Any more than this would be too small to read on the poster.
 pub const most_letters = 48
 
-// `unknown` has each character that was left out because he can't draw it.
-pub data Message { words: List<Text> = [], unknown: List<Text> = [], is_cut_short: Bool = false }
+pub const most_rows = 6
+
+// `rows` has the words of each row that was typed. `unknown` has each character that was left out
+// because he can't draw it.
+pub data Message {
+  rows: List<List<Text>> = [],
+  unknown: List<Text> = [],
+  is_cut_short: Bool = false,
+  has_more_rows: Bool = false,
+}
 
 pub fn Message.new(typed: Str) -> Message {
-  var message = Message {}, room = most_letters
-  for typed_word in unicode.words(typed) {
-    var word = ""
-    for character in unicode.graphemes(typed_word) {
-      if capitals_for(character) is some(capitals) {
-        word += capitals
-      } else if not message.unknown.has(character) {
-        message.unknown.push(character)
-      }
+  var unknown = List<Text>(), rows = List<List<Text>>()
+  for typed_row in unicode.split_where(typed, is_line_break) {
+    words = walkable_words(typed_row, edit unknown)
+    if not words.is_empty() { rows.push(words) }
+  }
+
+  var message = Message { unknown, has_more_rows: rows.size > most_rows }, room = most_letters
+  for words in rows[..min(most_rows, rows.size)] {
+    var row = List<Text>()
+    for word in words {
+      kept = word.first_bytes(room)
+      if kept.size < word.size { message.is_cut_short = true }
+      if not kept.is_empty() { row.push(kept) }
+      room -= kept.size
     }
 
-    kept = word.first_bytes(room)
-    if kept.size < word.size { message.is_cut_short = true }
-    if not kept.is_empty() { message.words.push(kept) }
-    room -= kept.size
+    if not row.is_empty() { message.rows.push(row) }
   }
 
   message
 }
 
-pub fn Message.text(self) -> Text { @words.join(" ") }
+// A title has a space between its rows, and a link has a line break.
+pub fn Message.text(self, between_rows: Str = " ") -> Text {
+  @rows.map(row => row.join(" ")).join(between_rows)
+}
+
+// Pasted text may have any of these.
+fn is_line_break(character: Char) -> Bool {
+  character is '\n'..='\r' | '\u{85}' | '\u{2028}' | '\u{2029}'
+}
+
+fn walkable_words(typed_row: Str, edit unknown: List<Text>) -> List<Text> {
+  var words = List<Text>()
+  for typed_word in unicode.words(typed_row) {
+    var word = ""
+    for character in unicode.graphemes(typed_word) {
+      if capitals_for(character) is some(capitals) {
+        word += capitals
+      } else if not unknown.has(character) {
+        unknown.push(character)
+      }
+    }
+
+    if not word.is_empty() { words.push(word) }
+  }
+
+  words
+}
 
 // Accents are dropped, and one character may need several capitals, as ß does.
 fn capitals_for(character: Str) -> Text? {

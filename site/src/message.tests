@@ -1,26 +1,53 @@
-expect Message("  back in\tFive ") == Message { words: ["BACK", "IN", "FIVE"] }
+import ./samples { random_text }
+
+expect Message("  back in\tFive ") == Message { rows: [["BACK", "IN", "FIVE"]] }
 expect Message("") == Message {}
 expect Message("Café straße, it’s late…").text() == "CAFE STRASSE, IT'S LATE..."
-expect Message("e\u{301}te\u{301} 5\u{fe0f}\u{20e3}") == Message { words: ["ETE", "5"] }
+expect Message("e\u{301}te\u{301} 5\u{fe0f}\u{20e3}") == Message { rows: [["ETE", "5"]] }
 
 test "what he can't draw is left out, and named once" {
-  expect Message("南 go南 🦀!") == Message { words: ["GO", "!"], unknown: ["南", "🦀"] }
+  expect Message("南 go南 🦀!") == Message { rows: [["GO", "!"]], unknown: ["南", "🦀"] }
 }
 
 test "a struck-out sign or a raised digit isn't walked as the plain one" {
-  expect Message("1 ≠ 2") == Message { words: ["1", "2"], unknown: ["≠"] }
-  expect Message("10²") == Message { words: ["10"], unknown: ["²"] }
+  expect Message("1 ≠ 2") == Message { rows: [["1", "2"]], unknown: ["≠"] }
+  expect Message("10²") == Message { rows: [["10"]], unknown: ["²"] }
 }
 
 test "a message is cut after 48 letters, not counting its spaces" {
   full = "ABCDEFGH ".repeat(6)
   expect not Message(full).is_cut_short
-  expect Message(full + "I") == Message { words: Message(full).words, is_cut_short: true }
-  expect Message("Z" + full).words.last() == "ABCDEFG"
+  expect Message(full + "I") == Message { rows: Message(full).rows, is_cut_short: true }
+  expect Message("Z" + full).rows[0].last() == "ABCDEFG"
+}
+
+test "any line break starts a row, and a row with nothing to walk is dropped" {
+  enter = each("\n", "\r\n", "\r", "\u{b}", "\u{c}", "\u{85}", "\u{2028}", "\u{2029}")
+  expect Message(["", "back  in", " ", "南", "five", ""].join(enter))
+    == Message { rows: [["BACK", "IN"], ["FIVE"]], unknown: ["南"] }
+}
+
+test "he takes six rows, not counting those that are dropped" {
+  six = Message("A\n\nB\n南\nC\nD\nE\nF\n南\n")
+  expect six.text() == "A B C D E F" and six.rows.size == 6 and not six.has_more_rows
+  expect Message("A\nB\nC\nD\nE\nF\n" + "G".repeat(50))
+    == Message { rows: six.rows, has_more_rows: true }
+}
+
+test "the 48 letters are for the whole message" {
+  row = "W".repeat(16)
+  expect Message("{row}\n".repeat(4)) == Message { rows: [[row], [row], [row]], is_cut_short: true }
+  expect Message("{row}\n".repeat(7))
+    == Message { rows: [[row], [row], [row]], is_cut_short: true, has_more_rows: true }
+}
+
+test "the text for a link reads back as the same rows" (typed: Text, seed: Int) {
+  message = Message(typed + random_text(seed))
+  expect Message(message.text(between_rows: "\n")) == Message { rows: message.rows }
 }
 
 test "whatever is typed, he can draw what's kept" (typed: Text) {
-  words = Message(typed).words
+  words = Message(typed).rows.flat_map(row => row)
   expect words.sum(word => word.size) <= 48
   for word in words {
     expect not word.is_empty()
@@ -37,7 +64,7 @@ test "every character in Unicode is either walked as what it is, or named" {
   for code in 0..=0x10ffff {
     character = Char.of(code) else continue
     message = Message("{character}")
-    if message.words.is_empty() {
+    if message.rows.is_empty() {
       is_invisible = unicode.is_default_ignorable(character) or unicode.trim("{character}") == ""
       expect is_invisible or message.unknown == ["{character}"]
       continue

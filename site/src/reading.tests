@@ -24,6 +24,22 @@ pub fn written(tab: BrowserTab, selector: Str) -> Text {
   tab.attribute(css(".poster {selector}"), "aria-label") else panic("it has no label")
 }
 
+// How many letters each row of the poster has. The diary's letters are where the poster's are, and
+// each starts in its own row, whose top is 1,760 below the last one's.
+pub fn rows_on(tab: BrowserTab) -> List<Int> {
+  var rows = List<Int>()
+  for n in 1..=tab.count(css(".diary li")) {
+    start = numbers_at(tab, ".diary li:nth-child({n}) .wax path:first-child", "d")
+    expect (tab.attribute(css(".poster .guide path"), "d") else "").contains(
+      "M{start[0].to_fixed(0)} {start[1].to_fixed(0)}L"
+    )
+    if start[1] + 300.0 > 1760.0 * F64(rows.size) { rows.push(0) }
+    rows[rows.size - 1] += 1
+  }
+
+  rows
+}
+
 // The number that a caption gives after these words, whether it's spelled out or not.
 pub fn number_after(words: Str, caption: Str) -> Int? {
   word = (try caption.cut_text(words).1).cut(' ').0

@@ -11,23 +11,27 @@ pub fn all_taboos() -> List<Taboo> {
 
 // This asks Message, so that a character which is added to the alphabet is tried too.
 pub fn walkable_characters() -> List<Text> {
-  List.filled_by(128, code => "{Char(u8(code))}").filter(it => Message(it).words == [it])
+  List.filled_by(128, code => "{Char(u8(code))}").filter(it => Message(it).rows == [[it]])
 }
 
 // The poster's lines, when this is typed.
-pub fn lines_of(typed: Str) -> List<Text> { line_breaks.best_lines(Message(typed).words) }
+pub fn lines_of(typed: Str) -> List<Text> { line_breaks.lines_for(Message(typed).rows) }
 
 // Up to the longest message that he'll walk, in anything from one word to a word for each letter.
-pub fn random_lines(seed: Int) -> List<Text> {
+// In half of them, some of the words start new rows.
+pub fn random_text(seed: Int) -> Text {
   characters = walkable_characters()
   var dice = random.new(seed), typed = ""
   word_size = [1, 3, 5, 8, 100][dice.below(5)]
+  gaps = [" ", " ", "\n", "   \n"][dice.below(4)]
   for _ in 0..=dice.below(56) {
     typed += characters[dice.below(characters.size)]
-    if dice.below(word_size) == 0 { typed += " " }
+    if dice.below(word_size) == 0 { typed.push_char(Char(gaps[dice.below(gaps.size)])) }
   }
 
-  lines_of(typed)
+  typed
 }
+
+pub fn random_lines(seed: Int) -> List<Text> { lines_of(random_text(seed)) }
 
 expect all_taboos().size == 40 and walkable_characters().size >= 55

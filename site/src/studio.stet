@@ -16,7 +16,7 @@ var elapsed = if prefers_stillness() { scene.forever } else { 0 }
 var is_paused = false
 
 pub live message = Message(@typed)
-pub live lines = line_breaks.best_lines(@message.words)
+pub live lines = line_breaks.lines_for(@message.rows)
 pub live trip = Trip(@lines, @taboo)
 pub live picture = poster.compose(@trip)
 pub live entries = diary.entries(@trip)
@@ -58,7 +58,7 @@ fn remember() {
 }
 
 pub fn update_address() {
-  links.put_in_address(@message.text(), @taboo)
+  links.put_in_address(@message.text(between_rows: "\n"), @taboo)
   links.keep_draft(@typed, @taboo)
 }
 

@@ -20,7 +20,7 @@ pub view Typefaces() {
 
 view Typeface(taboo: Taboo) {
   live walked = Trip(studio.lines, taboo)
-  live sample_size = min(sample_letters, studio.message.words.first()?.size else 0)
+  live sample_size = min(sample_letters, studio.message.rows.first()?.first()?.size else 0)
 
   fn choose() {
     studio.observe(taboo)

@@ -5,15 +5,16 @@ import ./studio
 pub view WordsField() {
   <div class="words">
     <label for="words">"Your words"</label>
-    <input
+    <textarea
       id="words"
+      rows={message.most_rows}
       aria-describedby="words-advice"
       autocomplete="off"
       autocapitalize="characters"
       spellcheck="false"
       value={studio.typed}
       on.input={studio.write(value)}
-    />
+    ></textarea>
     <p id="words-advice" class="hint" role="status">{advice(studio.message)}</p>
   </div>
 }
@@ -26,13 +27,14 @@ fn advice(written: Message) -> Text {
     sentences.push("He was never taught {examples}{others}, so he leaves that out.")
   }
 
+  if written.has_more_rows { sentences.push("He stops after six rows.") }
   if written.is_cut_short {
     sentences.push("He stops after {message.most_letters} letters.")
   }
 
-  if written.words.is_empty() { sentences.push("Type a few words, and he will set out.") }
+  if written.rows.is_empty() { sentences.push("Type a few words, and he will set out.") }
   if sentences.is_empty() {
-    "Up to {message.most_letters} letters. He walks in capitals."
+    "Up to {message.most_letters} letters, in up to six rows. Enter starts a row. He walks in capitals."
   } else {
     sentences.join(" ")
   }

@@ -1,0 +1,76 @@
+// These type rows, and read them back from the poster.
+import test_tabs { BrowserTab, css, wait }
+import ./reading { duration, numbers_at, open_page, rows_on, written }
+
+with test_tabs
+
+test "Enter starts a row, and the poster, the typefaces and the diary all follow the rows" {
+  tab = open_page()
+  tab.type("Your words", "Gone to lunch.")
+  tab.press("enter")
+  tab.paste("Your words", "Back at 1:30")
+  tab.click("Finish")
+  expect rows_on(tab) == [12, 10] and written(tab, ".nights") == "30"
+  expect tab.is_visible("Sans West 36 nights")
+  expect tab.name_of(css(".poster")).starts_with("“GONE TO LUNCH. BACK AT 1:30”")
+
+  tab.click("west")
+  expect rows_on(tab) == [12, 10] and written(tab, ".nights") == "36"
+  told = tab.texts(css(".diary .account")).sum(entry => {
+    (reading.number_after(" took ", entry) else 1)
+      - 1
+      + (reading.number_after("He also spent ", entry) else 0)
+  })
+
+  expect told == 36
+
+  tab.type("Your words", "Gone to lunch. Back at 1:30")
+  tab.click("Finish")
+  expect rows_on(tab) == [6, 10, 6] and written(tab, ".nights") == "42"
+}
+
+// How long the journey takes, and where each leg of its wax is.
+fn journey_on(tab: BrowserTab) -> (Int, List<F64>) {
+  tab.click("Finish")
+  strokes = List.filled_by(tab.count(css(".poster .wax path")), i => {
+    numbers_at(tab, ".poster .wax path:nth-child({i + 1})", "d")
+  })
+
+  (duration(tab), strokes.flat_map(it => it))
+}
+
+test "typing the rows that he would choose gives the same journey, whatever is between them" {
+  tab = open_page()
+  opening = journey_on(tab)
+  for typed in [
+    "BACK IN\nFIVE\nMINUTES",
+    "BACK IN\n\nFIVE\n\nMINUTES\n",
+    "BACK IN\n南\nFIVE\nMINUTES",
+  ] {
+    tab.type("Your words", "")
+    tab.paste("Your words", typed)
+    expect journey_on(tab) == opening and written(tab, ".nights") == "27"
+  }
+
+  expect tab.texts(css("#words-advice")) == ["He was never taught 南, so he leaves that out."]
+}
+
+test "a seventh row is left off the poster and the link, but a reload keeps it in the field" {
+  tab = open_page(address: "/?words=")
+  tab.paste("Your words", "A\nB\nC\nD\nE\nF\nG")
+  wait(1s)
+  expect tab.address().starts_with("/?words=A%0AB%0AC%0AD%0AE%0AF&")
+
+  tab.reload()
+  tab.click("Finish")
+  expect tab.value("Your words") == "A\nB\nC\nD\nE\nF\nG"
+  expect rows_on(tab) == [1, 1, 1, 1, 1, 1]
+  expect tab.texts(css("#words-advice")) == ["He stops after six rows."]
+}
+
+test "four rows of 16 Ws are cut to three" {
+  tab = open_page(address: "/?words=")
+  tab.paste("Your words", "{"W".repeat(16)}\n".repeat(4))
+  expect rows_on(tab) == [16, 16, 16]
+  expect tab.texts(css("#words-advice")) == ["He stops after 48 letters."]
+}
