@@ -21,7 +21,7 @@ pub fn heading(taboo: Taboo) -> List<Shape> {
   warning = "{taboo.direction.title()} is unlucky today."
   month = "Month of the {calendar.month_of(taboo.direction)}, in a calendar that we made up"
   [
-    placed(88.0, 118.0, compass.draw(taboo), scale: 0.85),
+    placed(88.0, 118.0, compass.draw(taboo), scale: 0.85, name: "compass"),
     Hand { size: 27.0, color: crayons.crimson }.write(warning, 146.0, 84.0, name: "warning"),
     Hand { size: 15.0, color: crayons.gray }.write(month, 147.0, 131.0, name: "month"),
   ]
@@ -48,7 +48,9 @@ pub fn nights_total(trip: Trip) -> List<Shape> {
   figure = Hand { size: 32.0, color: crayons.crimson }
   dusks = trip.dusks()
 
-  var shapes: List<Shape> = [label.write("Nights in other people's houses:", 765.0, 854.0)]
+  var shapes: List<Shape> = [
+    label.write("Nights in other people's houses:", 765.0, 854.0, name: "total"),
+  ]
   for nights in 0..=dusks.size {
     invariant every now in 0..scene.forever {
       holds(

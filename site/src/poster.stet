@@ -1,6 +1,7 @@
 // Puts the whole poster together.
 import ./courtier
 import ./crayons
+import ./framing { Area }
 import ./inscriptions
 import ./lodgings
 import ./scene { Shape, placed }
@@ -15,17 +16,8 @@ part proofs/poster
 pub const width = 1200
 pub const height = 900
 
-// The part of the poster that the words have to fit.
-const field_middle = 445.0
-const field_width = 1130.0
-const field_height = 500.0
-
-// He needs this much room beside the words, in the ground's units. He ends up on the right.
-const room_on_left = 900
-const room_on_right = 1350
-
-// On the highest elbow, his crayon reaches this far above the words.
-const headroom = 1550
+// The part of the poster that the journey has to fit, between the compass and the captions.
+const meadow = Area { left: 10, top: 160, right: 1190, bottom: 755 }
 
 pub fn compose(trip: Trip) -> List<Shape> {
   // At every moment there's a house for each night so far, and just one total, which counts them.
@@ -53,12 +45,9 @@ pub fn sheet(fill: Literal) -> Shape {
 fn field(trip: Trip) -> Shape {
   claim has_only_houses([result], trip)
 
-  across = F64(trip.layout.width + room_on_left + room_on_right)
-  down = F64(max(1, trip.layout.height))
-  fitting_scale = min(field_width / across, field_height / down)
-  scale = min(fitting_scale, field_middle / (down / 2.0 + F64(headroom)))
-  x = (F64(width) + F64(room_on_left - room_on_right) * scale) / 2.0
-  placed(x, field_middle - down * scale / 2.0, ground(trip), scale: scale)
+  spot = framing.fit(trip.layout, meadow)
+  parts = F64(framing.parts)
+  placed(F64(spot.x) / parts, F64(spot.y) / parts, ground(trip), scale: F64(spot.scale) / parts)
 }
 
 // The journey's layers, from back to front.

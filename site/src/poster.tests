@@ -6,9 +6,10 @@ import ./handwriting { Hand }
 import ./message
 import ./player { Mark, Player, Spot, encloses }
 import ./reading { degrees_off, numbers_in }
-import ./samples { all_taboos, lines_of, random_lines, walkable_characters }
+import ./samples { all_taboos, lines_of, random_lines, random_text, walkable_characters }
 import ./svg_file
-import ./taboo { Direction, Taboo }
+import ./taboo { Breadth, Direction, Taboo }
+import ./typesetting { Layout }
 
 // It's held for seven seconds, and fades for half of one.
 const hold = 7000
@@ -245,7 +246,7 @@ test "every round of a saved poster is just like the first" (moment: u16, round:
 }
 
 // Between the heading and the grass's lower edge.
-const meadow = Bounds { left: 0.0, top: 146.0, right: 1200.0, bottom: 755.0 }
+const lawn = Bounds { left: 0.0, top: 146.0, right: 1200.0, bottom: 755.0 }
 
 // The messages that are the widest, the tallest and the longest to walk.
 fn extreme_trips() -> List<Trip> {
@@ -283,7 +284,7 @@ fn expect_countable_cottages(walked: Trip) {
 
     // One that steps north may just miss the elbow's very point, but the wax is 100 wide.
     expect house.distance_to(on_paper(marks, elbows[i])) < 20.0 * unit_of(marks)
-    expect meadow.has(house.middle())
+    expect lawn.has(house.middle())
     expect not parts_of_him.any(it => it.has(house.middle()))
     expect houses.count(it => it.middle().distance_to(house.middle()) < house.width() * 0.4) == 1
   }
@@ -370,13 +371,113 @@ test "the words fit the meadow, and there's one caption at a time, which fits th
   set_time_limit(120s)
   for walked in extreme_trips() + [sample_trip(14), sample_trip(34)] {
     film = play(walked)
-    expect layer(film.still(), "wax").flat_map(it => it.corners()).all(it => meadow.has(it))
+    expect layer(film.still(), "wax").flat_map(it => it.corners()).all(it => lawn.has(it))
     for eighth in 0..=8 {
       captions = film.at(walked.end() * eighth / 8 + 1).filter(it => it.class is "report" | "aside")
       expect captions.map(it => it.class) == ["report", "aside"]
       expect captions.flat_map(it => it.corners()).all(it => 0.0 < it.x < 1200.0)
     }
   }
+}
+
+// All that a mark could cover, since a curve keeps within its control points.
+fn outer_bounds(mark: Mark) -> Bounds {
+  (inner, edge) =
+    (bounds_of(mark.corners()), mark.stroke_width * mark.matrix.a.hypot(mark.matrix.b) / 2.0)
+  Bounds {
+    left: inner.left - edge,
+    top: inner.top - edge,
+    right: inner.right + edge,
+    bottom: inner.bottom + edge,
+  }
+}
+
+fn Bounds.overlaps(self, other: Bounds) -> Bool {
+  @left < other.right and other.left < @right and @top < other.bottom and other.top < @bottom
+}
+
+fn Bounds.holds(self, other: Bounds) -> Bool {
+  @left <= other.left and other.right <= @right and @top <= other.top and other.bottom <= @bottom
+}
+
+// When he's furthest in each direction, and when the moon rises, passes and sets over the furthest
+// houses.
+fn extreme_moments(walked: Trip) -> List<Int> {
+  var moments = [0, walked.end() + 1].list()
+  houses = walked.timetable.filter(it => it.leg.ends_at_house)
+  for (east, south) in [(1, 0), (-1, 0), (0, 1), (0, -1)] {
+    if walked.timetable.max_by(it => it.leg.to.x * east + it.leg.to.y * south) is some(furthest) {
+      moments.push(furthest.walk.until)
+    }
+
+    if houses.max_by(it => it.leg.to.x * east + it.leg.to.y * south)?.night is some(night) {
+      moments.extend([night.from + 5, (night.from + night.until) / 2, night.until - 5])
+    }
+  }
+
+  moments
+}
+
+fn expect_clear_writing(walked: Trip) {
+  film = play(walked)
+  whole_sheet = Bounds { left: 0.0, top: 0.0, right: 1200.0, bottom: 900.0 }
+  for moment in Set.of(extreme_moments(walked)) {
+    marks = film.at(moment).filter(it => it.has_corners())
+    writing = ["compass", "warning", "month", "report", "aside", "total", "nights"].flat_map(
+      class => {
+        expect not layer(marks, class).is_empty()
+        layer(marks, class).map(it => outer_bounds(it))
+      }
+    )
+
+    for class in ["courtier", "night", "moon", "house", "wax", "streaks", "footprints", "guide"] {
+      for drawn in layer(marks, class).map(it => outer_bounds(it)) {
+        expect whole_sheet.holds(drawn) and not writing.any(it => it.overlaps(drawn))
+      }
+    }
+  }
+}
+
+test "the journey stays on the paper, and clear of the writing" {
+  expect_clear_writing(sample_trip(each(0..40)))
+}
+
+test "he and his night sky don't hide the line about the calendar from the top row" {
+  (typed, direction, breadth) = each(
+    ("BACK IN FIVE MINUTES", Direction.south, Breadth.customary),
+    ("I", Direction.east, Breadth.insufferable),
+    ("A\nB\nC\nD\nE\nF", Direction.north, Breadth.insufferable),
+  )
+  expect_clear_writing(Trip(lines_of(typed), Taboo { direction, breadth }))
+}
+
+// This is how the words were sized when he could still walk over the heading.
+fn former_scale(layout: Layout) -> F64 {
+  (across, down) = (F64(layout.width + 2250), F64(layout.height))
+  min(min(1130.0 / across, 500.0 / down), 445.0 / (down / 2.0 + 1550.0))
+}
+
+fn expect_little_shrinking(typed: Str) {
+  layout = typesetting.lay_out(lines_of(typed), Taboo {})
+  expect F64(framing.fit(layout, meadow).scale) / 10_000.0 >= 0.75 * former_scale(layout)
+}
+
+test "keeping clear of the writing shrinks the letters by a quarter at most" (seed: Int) {
+  expect_little_shrinking(random_text(seed))
+}
+
+// Brackets rise above their row, and a comma hangs below it. Each is tilted by its place.
+test "the rows that reach highest and lowest shrink by no more than that" {
+  mark = each("(", ",", "(,", "Q", "W")
+  for size in 1..=8 {
+    for rows in 1..=6 {
+      expect_little_shrinking("{mark.repeat(size)}\n".repeat(rows))
+    }
+  }
+}
+
+test "the opening letters are at least three quarters of their former 111 units" {
+  expect unit_of(play(Trip(lines_of("BACK IN FIVE MINUTES"), Taboo {})).still()) >= 0.75 * 0.1106
 }
 
 test "the taboo, and the admission that the calendar is invented, are there to be read" {

@@ -1,0 +1,70 @@
+// Makes a journey as large as it can be, while all that's drawn along it stays inside a field.
+import ./course { Course }
+import ./detour
+import ./geometry { Point }
+import ./typesetting { Layout }
+
+pub data Area { left: Int, top: Int, right: Int, bottom: Int }
+
+// Where the ground's origin goes on the paper, and how long one of its units is there.
+pub data Placement { x: Int, y: Int, scale: Int }
+
+// A placement counts in these parts of the paper's unit. A poster's scale is written to four
+// places, so it's never rounded up.
+pub const parts = 10_000
+
+// How far anything is drawn from the tip of his crayon, in the ground's units. His crayon reaches
+// the highest, his train the furthest east, and the night sky the furthest west and south.
+pub const overhang = Area { left: -660, top: -1250, right: 830, bottom: 280 }
+
+// The words go as near to the middle of the field as he and his night sky allow.
+pub fn fit(layout: Layout, field: Area) -> Placement {
+  ground = ground_for(layout.course)
+  scale = min(
+    (field.right - field.left) * parts / (ground.right - ground.left),
+    (field.bottom - field.top) * parts / (ground.bottom - ground.top),
+  )
+
+  x = (field.left + field.right) * parts / 2
+  y = ((field.top + field.bottom) * parts - layout.height * scale) / 2
+  Placement {
+    x: x.clamp(
+      field.left * parts - ground.left * scale,
+      field.right * parts - ground.right * scale,
+    ),
+    y: y.clamp(
+      field.top * parts - ground.top * scale,
+      field.bottom * parts - ground.bottom * scale,
+    ),
+    scale,
+  }
+}
+
+// It goes by the strokes and not the detours, so the letters are the same size under every taboo.
+fn ground_for(course: Course) -> Area {
+  var ground = room_round(course.end)
+  for stroke in course.strokes {
+    ground = ground.joined(room_round(stroke.from)).joined(room_round(stroke.to))
+  }
+
+  ground
+}
+
+// All that might be drawn on a detour from here.
+fn room_round(point: Point) -> Area {
+  Area {
+    left: point.x - detour.reach + overhang.left,
+    top: point.y - detour.reach + overhang.top,
+    right: point.x + detour.reach + overhang.right,
+    bottom: point.y + detour.reach + overhang.bottom,
+  }
+}
+
+fn Area.joined(self, other: Area) -> Area {
+  Area {
+    left: min(@left, other.left),
+    top: min(@top, other.top),
+    right: max(@right, other.right),
+    bottom: max(@bottom, other.bottom),
+  }
+}
