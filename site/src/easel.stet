@@ -2,7 +2,6 @@
 import icons { Icon }
 import ./crayons
 import ./diary
-import ./poster
 import ./stage { Shapes }
 import ./studio
 
@@ -26,7 +25,7 @@ view Poster() {
   <svg
     id="poster"
     class="poster"
-    viewBox="0 0 {poster.width} {poster.height}"
+    viewBox="0 0 {studio.paper.width} {studio.paper.height}"
     role="img"
     aria-label={@description}
   >

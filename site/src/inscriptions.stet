@@ -4,6 +4,7 @@ import ./compass
 import ./crayons
 import ./diary { Caption }
 import ./handwriting { Hand }
+import ./paper { Paper }
 import ./scene { Shape, placed }
 import ./taboo { Taboo }
 import ./tally { are_decoration, holds }
@@ -27,29 +28,35 @@ pub fn heading(taboo: Taboo) -> List<Shape> {
   ]
 }
 
-pub fn captions(trip: Trip) -> List<Shape> {
+pub fn captions(trip: Trip, paper: Paper) -> List<Shape> {
   claim are_decoration(result)
 
-  diary.commentary(trip).map(((span, caption)) => Shape.during(span, lines_of(caption)))
+  diary.commentary(trip).map(((span, caption)) => Shape.during(span, lines_of(caption, paper)))
 }
 
-fn lines_of(caption: Caption) -> List<Shape> {
+// A caption is centered in the room that's kept for the longest.
+fn lines_of(caption: Caption, paper: Paper) -> List<Shape> {
+  (middle, measure) = (F64(paper.width) / 2.0, F64(paper.width - 40))
+  (report, aside) = (Hand { ..report_hand, measure }, Hand { ..aside_hand, measure })
+  (report_drop, aside_drop) = (report.drop_of(caption.report), aside.drop_of(caption.aside))
+  top = F64(paper.ground_level() + 21) + (F64(paper.wrapping_room) - report_drop - aside_drop) / 2.0
   [
-    report_hand.write(caption.report, 600.0, 771.0, name: "report"),
-    aside_hand.write(caption.aside, 600.0, 808.0, name: "aside"),
+    report.write(caption.report, middle, top, name: "report"),
+    aside.write(caption.aside, middle, top + report_drop + 37.0, name: "aside"),
   ]
 }
 
 // The total goes up at the very moment when each cottage appears.
-pub fn nights_total(trip: Trip) -> List<Shape> {
+pub fn nights_total(trip: Trip, paper: Paper) -> List<Shape> {
   claim every now in 0..scene.forever { holds(result, trip, now, houses: 0, totals: 1) }
 
   label = Hand { size: 20.0, color: crayons.midnight, anchor: :end }
   figure = Hand { size: 32.0, color: crayons.crimson }
+  (x, y) = (F64(paper.width / 2 + 182), F64(paper.height - 56))
   dusks = trip.dusks()
 
   var shapes: List<Shape> = [
-    label.write("Nights in other people's houses:", 765.0, 854.0, name: "total"),
+    label.write("Nights in other people's houses:", x - 17.0, y + 10.0, name: "total"),
   ]
   for nights in 0..=dusks.size {
     invariant every now in 0..scene.forever {
@@ -73,7 +80,7 @@ pub fn nights_total(trip: Trip) -> List<Shape> {
       past_ones_come_first(dusks, now)
     }
 
-    shapes.push(:during(span, [figure.write("{nights}", 782.0, 844.0, name: "nights")]))
+    shapes.push(:during(span, [figure.write("{nights}", x, y, name: "nights")]))
   }
 
   shapes

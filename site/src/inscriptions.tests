@@ -1,14 +1,53 @@
-import ./reading { number_after }
+import ./alphabet
+import ./player { Spot }
+import ./reading { number_after, numbers_in }
 import ./remarks
 import ./samples { all_taboos, random_lines, walkable_characters }
 
-test "the longest captions can be written, and fit across the poster" {
-  for host in remarks.on_hosts {
-    expect report_hand.width_of("The exclamation mark took seven days. {host}") < 1160.0
-  }
+// The corners of some writing, on the paper.
+fn corners_of(writing: Shape) -> List<Spot> {
+  :group(group) = writing else panic("it's a group")
+  [:path(outline, _)] = group.shapes else panic("it's one path")
+  [x, y, scale] = numbers_in(group.transform else "") else panic("it's moved and scaled")
+  numbers_in(outline).chunks(2).map(it => Spot { x: x + it[0] * scale, y: y + it[1] * scale })
+}
 
-  for remark in remarks.on_hosts[..] + remarks.excuses[..] + remarks.on_easy_letters[..] {
-    expect aside_hand.width_of("He also spent seven nights on the road. {remark}") < 1160.0
+fn corners_needed(text: Str) -> Int {
+  text.replace(" ", "").chars.list().sum(it => alphabet.glyph_of(it).runs.sum(run => run.size))
+}
+
+// Its report is below the journey, its aside below that, and both are above the total.
+fn expect_whole(caption: Caption, paper: Paper) {
+  [report, aside] =
+    lines_of(caption, paper).map(it => corners_of(it)) else panic("it has two parts")
+  expect report.size == corners_needed(caption.report)
+    and aside.size == corners_needed(caption.aside)
+  expect (report + aside).all(it => 18.0 < it.x < F64(paper.width) - 18.0)
+
+  (above, below) = (report.map(it => it.y).sorted(), aside.map(it => it.y).sorted())
+  expect F64(paper.meadow().bottom) + 5.0 < above[0] and above[above.size - 1] + 3.0 < below[0]
+  expect below[below.size - 1] < F64(paper.height) - 64.0
+}
+
+test "the longest captions are whole on every paper, and keep to their own room" {
+  paper = each(Paper.all)
+  count = each("three", "seven", "eight", "48")
+  asides = remarks.on_hosts[..] + remarks.excuses[..] + remarks.on_easy_letters[..]
+  for i, remark in asides {
+    host = remarks.on_hosts[i % remarks.on_hosts.size]
+    expect_whole(
+      Caption {
+        report: "The exclamation mark took {count} days. {host}",
+        aside: "He also spent {count} nights on the road. {remark}",
+      },
+      paper,
+    )
+  }
+}
+
+test "every caption of a journey is whole" (seed: Int, taboo: Taboo, paper: Paper) {
+  for (_, caption) in diary.commentary(Trip(random_lines(seed), taboo)) {
+    expect_whole(caption, paper)
   }
 }
 
@@ -26,7 +65,7 @@ fn labels_at(shapes: [Shape], now: Int) -> List<Text> {
 
 // Each caption on the poster, and when it appears. There has to be just one at a time.
 fn captions_seen(walked: Trip) -> List<(Int, Caption)> {
-  shapes = captions(walked)
+  shapes = captions(walked, :wide)
   var changes = Set.of([0])
   for shape in shapes {
     :during(span, _) = shape else panic("a caption comes and goes")
@@ -46,7 +85,7 @@ test "the captions so far never tell of more nights than the total shows" (
   taboo: Taboo,
 ) {
   walked = Trip(random_lines(seed), taboo)
-  totals = nights_total(walked)
+  totals = nights_total(walked, :wide)
   var told = 0
   for (time, caption) in captions_seen(walked) {
     if caption.report.starts_with("The message") { told = 0 }

@@ -36,6 +36,6 @@ action copy_link() {
 
 fn save() {
   title = studio.message.text()
-  contents = svg_file.write(title, studio.picture, studio.end)
+  contents = svg_file.write(title, studio.picture, studio.paper, studio.end)
   Files.download(File([contents], svg_file.name_for(title), type: "image/svg+xml"))
 }

@@ -4,7 +4,7 @@
 import html { Tag }
 import ./reading { numbers_in }
 
-// A place on the paper, which is 1,200 across.
+// A place on the paper, whose shorter side is 900.
 pub data Spot { x: F64, y: F64 }
 
 pub fn Spot.distance_to(self, other: Spot) -> F64 { (@x - other.x).hypot(@y - other.y) }

@@ -1,9 +1,10 @@
 // Puts the whole poster together.
 import ./courtier
 import ./crayons
-import ./framing { Area }
+import ./framing
 import ./inscriptions
 import ./lodgings
+import ./paper { Paper }
 import ./scene { Shape, placed }
 import ./scenery
 import ./tally { are_decoration, holds, is_decoration }
@@ -13,24 +14,19 @@ import ./trip { Trip }
 
 part proofs/poster
 
-pub const width = 1200
-pub const height = 900
-
-// The part of the poster that the journey has to fit, between the compass and the captions.
-const meadow = Area { left: 10, top: 160, right: 1190, bottom: 755 }
-
-pub fn compose(trip: Trip) -> List<Shape> {
+pub fn compose(trip: Trip, paper: Paper) -> List<Shape> {
   // At every moment there's a house for each night so far, and just one total, which counts them.
   // No wax, streak or footprint points the unlucky way.
   claim every now in 0..scene.forever {
     holds(result, trip, now, houses: nights_by(trip.timetable, now), totals: 1)
   }
 
-  var shapes: List<Shape> = [sheet(crayons.paper)]
-  shapes += scenery.backdrop
+  var shapes: List<Shape> = [sheet(paper, crayons.paper)]
+  shapes += scenery.backdrop(paper)
   shapes += inscriptions.heading(trip.journey.taboo)
-  shapes += inscriptions.captions(trip)
-  (totals, walk, tooth) = (inscriptions.nights_total(trip), field(trip), sheet("url(#tooth)"))
+  shapes += inscriptions.captions(trip, paper)
+  totals = inscriptions.nights_total(trip, paper)
+  (walk, tooth) = (field(trip, paper), sheet(paper, "url(#tooth)"))
   proof layers_add_up(trip, shapes, totals, walk, tooth)
   shapes += totals
   shapes.push(walk)
@@ -38,14 +34,14 @@ pub fn compose(trip: Trip) -> List<Shape> {
   shapes
 }
 
-pub fn sheet(fill: Literal) -> Shape {
-  crayons.colored("M0 0H{width}V{height}H0Z", fill, edge: "none")
+pub fn sheet(paper: Paper, fill: Literal) -> Shape {
+  crayons.colored("M0 0H{paper.width}V{paper.height}H0Z", fill, edge: "none")
 }
 
-fn field(trip: Trip) -> Shape {
+fn field(trip: Trip, paper: Paper) -> Shape {
   claim has_only_houses([result], trip)
 
-  spot = framing.fit(trip.layout, meadow)
+  spot = framing.fit(trip.layout, paper.meadow())
   parts = F64(framing.parts)
   placed(F64(spot.x) / parts, F64(spot.y) / parts, ground(trip), scale: F64(spot.scale) / parts)
 }

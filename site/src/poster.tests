@@ -15,7 +15,9 @@ import ./typesetting { Layout }
 const hold = 7000
 const pause = 7500
 
-fn play(walked: Trip) -> Player { Player(svg_file.write("", compose(walked), walked.end())) }
+fn play(walked: Trip, paper: Paper = :wide) -> Player {
+  Player(svg_file.write("", compose(walked, paper), paper, walked.end()))
+}
 
 // Each taboo gets a message of its own.
 fn sample_trip(number: Int) -> Trip { Trip(random_lines(number), all_taboos()[number]) }
@@ -418,9 +420,14 @@ fn extreme_moments(walked: Trip) -> List<Int> {
   moments
 }
 
-fn expect_clear_writing(walked: Trip) {
-  film = play(walked)
-  whole_sheet = Bounds { left: 0.0, top: 0.0, right: 1200.0, bottom: 900.0 }
+table sheet_of(paper: Paper) -> Bounds {
+  :wide   => Bounds { left: 0.0, top: 0.0, right: 1200.0, bottom: 900.0 }
+  :square => Bounds { left: 0.0, top: 0.0, right: 900.0, bottom: 900.0 }
+  :tall   => Bounds { left: 0.0, top: 0.0, right: 900.0, bottom: 1200.0 }
+}
+
+fn expect_clear_writing(walked: Trip, paper: Paper) {
+  film = play(walked, paper: paper)
   for moment in Set.of(extreme_moments(walked)) {
     marks = film.at(moment).filter(it => it.has_corners())
     writing = ["compass", "warning", "month", "report", "aside", "total", "nights"].flat_map(
@@ -432,14 +439,14 @@ fn expect_clear_writing(walked: Trip) {
 
     for class in ["courtier", "night", "moon", "house", "wax", "streaks", "footprints", "guide"] {
       for drawn in layer(marks, class).map(it => outer_bounds(it)) {
-        expect whole_sheet.holds(drawn) and not writing.any(it => it.overlaps(drawn))
+        expect sheet_of(paper).holds(drawn) and not writing.any(it => it.overlaps(drawn))
       }
     }
   }
 }
 
 test "the journey stays on the paper, and clear of the writing" {
-  expect_clear_writing(sample_trip(each(0..40)))
+  expect_clear_writing(sample_trip(each(0..40)), each(Paper.all))
 }
 
 test "he and his night sky don't hide the line about the calendar from the top row" {
@@ -448,7 +455,7 @@ test "he and his night sky don't hide the line about the calendar from the top r
     ("I", Direction.east, Breadth.insufferable),
     ("A\nB\nC\nD\nE\nF", Direction.north, Breadth.insufferable),
   )
-  expect_clear_writing(Trip(lines_of(typed), Taboo { direction, breadth }))
+  expect_clear_writing(Trip(lines_of(typed), Taboo { direction, breadth }), each(Paper.all))
 }
 
 // This is how the words were sized when he could still walk over the heading.
@@ -459,7 +466,8 @@ fn former_scale(layout: Layout) -> F64 {
 
 fn expect_little_shrinking(typed: Str) {
   layout = typesetting.lay_out(lines_of(typed), Taboo {})
-  expect F64(framing.fit(layout, meadow).scale) / 10_000.0 >= 0.75 * former_scale(layout)
+  expect F64(framing.fit(layout, Paper.wide.meadow()).scale) / 10_000.0
+    >= 0.75 * former_scale(layout)
 }
 
 test "keeping clear of the writing shrinks the letters by a quarter at most" (seed: Int) {
@@ -478,6 +486,31 @@ test "the rows that reach highest and lowest shrink by no more than that" {
 
 test "the opening letters are at least three quarters of their former 111 units" {
   expect unit_of(play(Trip(lines_of("BACK IN FIVE MINUTES"), Taboo {})).still()) >= 0.75 * 0.1106
+}
+
+test "on every paper, the writing is at its full size, and nothing is stretched or off the sheet" {
+  (paper, direction) = (each(Paper.all), each(Direction.all))
+  marks = play(Trip(["HI"], Taboo { direction }), paper: paper).still()
+  for (class, size) in [
+    ("warning", 27.0), ("month", 15.0), ("report", 21.0), ("aside", 17.0), ("total", 20.0),
+    ("nights", 32.0),
+  ] {
+    expect layer(marks, class).map(it => (it.matrix.d * 50.0).round()) == [size]
+  }
+
+  for mark in marks.filter(it => it.class != "house") {
+    matrix = mark.matrix
+    expect (matrix.a.hypot(matrix.b) - matrix.c.hypot(matrix.d)).abs() < 0.00001
+    if mark.has_corners() { expect sheet_of(paper).holds(outer_bounds(mark)) }
+  }
+
+  // After the sheet come two bands of sky, the sun's rays and face, and two bands of grass.
+  (sky, sun, grass) = (outer_bounds(marks[1]), outer_bounds(marks[4]), outer_bounds(marks[8]))
+  expect [sky, grass].all(it => it.width() > sheet_of(paper).width() - 70.0)
+  expect sheet_of(paper).right - sun.middle().x < 100.0
+  expect layer(marks, "warning").all(it => outer_bounds(it).right < sun.middle().x - 70.0)
+  expect layer(marks, "month").all(it => outer_bounds(it).right < sun.middle().x - 70.0)
+  expect layer(marks, "report").all(it => outer_bounds(it).top > grass.bottom)
 }
 
 test "the taboo, and the admission that the calendar is invented, are there to be read" {

@@ -1,20 +1,27 @@
 // What a child puts in every picture: sky along the top, grass along the bottom, and a sun.
 import random
 import ./crayons { colored, line }
+import ./paper { Paper }
 import ./scene { Shape, placed }
+import ./tally { are_decoration }
 
-pub const backdrop: List<Shape> = [
-  line(scribbled_band(1, 20, 52, 13), "#a5d3f0", width: 12.0),
-  line(scribbled_band(2, 18, 46, 21), "#6fb4e6a0", width: 6.0),
-  placed(1108.0, 78.0, sun()),
-  line(scribbled_band(3, 738, 750, 10), "#b4da84", width: 7.0),
-  line(scribbled_band(4, 732, 752, 14), "#4fa546", width: 2.6),
-]
+pub fn backdrop(paper: Paper) -> List<Shape> {
+  claim are_decoration(result)
+
+  roots = paper.ground_level()
+  [
+    line(scribbled_band(paper, 1, 20, 52, 13), "#a5d3f0", width: 12.0),
+    line(scribbled_band(paper, 2, 18, 46, 21), "#6fb4e6a0", width: 6.0),
+    placed(F64(paper.width - 92), 78.0, sun()),
+    line(scribbled_band(paper, 3, roots - 12, roots, 10), "#b4da84", width: 7.0),
+    line(scribbled_band(paper, 4, roots - 18, roots + 2, 14), "#4fa546", width: 2.6),
+  ]
+}
 
 // A zigzag across the whole poster, between two heights.
-fn scribbled_band(seed: Int, top: Int, bottom: Int, stride: Int) -> Text {
+fn scribbled_band(paper: Paper, seed: Int, top: Int, bottom: Int, stride: Int) -> Text {
   var hand = random.new(seed), outline = "M22 {bottom}", x = 22
-  while x < 1160 {
+  while x < paper.width - 40 {
     x += hand.between(stride / 2, stride * 3 / 2)
     outline += " {x + hand.between(2, 12)} {top + hand.between(-4, 4)}"
     outline += " {x - hand.between(0, 8)} {bottom + hand.between(-5, 5)}"

@@ -3,6 +3,7 @@ import ./diary
 import ./line_breaks
 import ./links
 import ./message { Message }
+import ./paper { Paper }
 import ./poster
 import ./scene
 import ./taboo { Taboo }
@@ -10,6 +11,7 @@ import ./trip { Trip }
 
 pub var typed = links.linked_words()
 pub var taboo = links.linked_taboo()
+pub var paper = Paper.wide
 
 // How long he has been on his way, in milliseconds. It may be past the journey's end.
 var elapsed = if prefers_stillness() { scene.forever } else { 0 }
@@ -18,7 +20,7 @@ var is_paused = false
 pub live message = Message(@typed)
 pub live lines = line_breaks.lines_for(@message.rows)
 pub live trip = Trip(@lines, @taboo)
-pub live picture = poster.compose(@trip)
+pub live picture = poster.compose(@trip, @paper)
 pub live entries = diary.entries(@trip)
 pub live end = @trip.end()
 pub live now = min(@elapsed, @end)

@@ -2,6 +2,7 @@
 // Its attributes hold the finished poster, which is what a viewer that can't animate will show.
 import markup
 import ./crayons
+import ./paper { Paper }
 import ./poster
 import ./scene { Group, Key, Line, Paint, Shape, Track, number }
 import ./timetable { Span }
@@ -13,9 +14,9 @@ const fading_time = 500
 // `end` is when the poster is finished, and `length` is when it starts again.
 type Film { end: Int, length: Int }
 
-pub fn write(title: Str, picture: [Shape], end: Int) -> Text {
+pub fn write(title: Str, picture: [Shape], paper: Paper, end: Int) -> Text {
   film = Film { end, length: end + admiring_time + fading_time }
-  (width, height, tile) = (poster.width, poster.height, crayons.tooth_size)
+  (width, height, tile) = (paper.width, paper.height, crayons.tooth_size)
   title_tag: Html = "<title>{title}</title>"
   """
     <svg xmlns="http://www.w3.org/2000/svg" viewBox="0 0 {width} {height}" stroke-linecap="round" stroke-linejoin="round">
@@ -25,7 +26,7 @@ pub fn write(title: Str, picture: [Shape], end: Int) -> Text {
     {film.shapes(crayons.tooth)}
     </pattern>
     {film.shapes(picture)}
-    {film.curtain()}
+    {film.curtain(paper)}
     </svg>
     """
 }
@@ -38,9 +39,9 @@ pub fn name_for(title: Str) -> Text {
   "courtier{words.filter(it => not it.is_empty()).map(it => "-{it}").join("")}.svg"
 }
 
-fn Film.curtain(self) -> Text {
+fn Film.curtain(self, paper: Paper) -> Text {
   keys: List<Key> = [Key { time: @length - fading_time, x: 0.0 }, Key { time: @length, x: 1.0 }]
-  @animated(Track { effect: :opacity, keys }, [poster.sheet(crayons.paper)])
+  @animated(Track { effect: :opacity, keys }, [poster.sheet(paper, crayons.paper)])
 }
 
 fn Film.shapes(self, shapes: [Shape]) -> Text { shapes.map(it => @shape(it)).join("\n") }

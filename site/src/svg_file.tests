@@ -6,7 +6,7 @@ import ./trip { Trip }
 
 fn saved(words: [Text], taboo: Taboo = Taboo {}) -> Text {
   walked = Trip(lines_of(words.join(" ")), taboo)
-  write(words.join(" "), poster.compose(walked), walked.end())
+  write(words.join(" "), poster.compose(walked, :wide), :wide, walked.end())
 }
 
 fn tags_in(file: Str) -> List<Tag> {
