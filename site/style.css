@@ -36,8 +36,11 @@ main {
 
 .desk > header { grid-area: title; display: grid; gap: 0.5rem; line-height: 1.35 }
 h1 svg { display: block; width: 100%; max-width: 20rem }
-.easel { grid-area: easel }
+/* The poster stays in view while the lower controls are used. */
+.easel { grid-area: easel; align-self: start; position: sticky; top: 1.25rem }
 .controls { grid-area: controls; display: grid; gap: 1rem; align-content: start }
+.controls fieldset { margin: 0; padding: 0; border: 0 }
+.controls legend { margin-bottom: 0.4rem; padding: 0 }
 .controls :is(label, legend) { font-size: 1rem; font-weight: 700 }
 
 .words { display: grid; gap: 0.3rem }
@@ -67,4 +70,5 @@ section > .hint { margin: 0.2rem 0 0.9rem }
   main { padding: 1rem 0.75rem 2rem }
   h1 svg { max-width: 14rem }
   .desk { grid-template: "title" "easel" "controls" / minmax(0, 1fr) }
+  .easel { position: static }
 }

@@ -4,6 +4,7 @@ import ./diary_pages { DiaryPages }
 import ./easel { Easel }
 import ./handwriting { Hand }
 import ./keepsakes { Keepsakes }
+import ./paper_picker { PaperPicker }
 import ./stage { Shapes }
 import ./studio
 import ./taboo_picker { BreadthPicker, DirectionPicker }
@@ -23,6 +24,7 @@ view Page() {
       <Easel/>
       <div class="controls">
         <WordsField/>
+        <PaperPicker/>
         <DirectionPicker/>
         <BreadthPicker/>
         <Keepsakes/>

@@ -1,8 +1,11 @@
 .easel { display: grid; grid-template-columns: minmax(0, 1fr); gap: 0.9rem; align-content: start }
 
+/* On any paper, it leaves room in the window for its controls. */
 .poster {
   display: block;
   width: 100%;
+  max-width: calc(max(33rem, 100dvh - 6rem) * var(--shape));
+  margin-inline: auto;
   border-radius: 3px;
   box-shadow: 0 1px 2px #0003, 0 10px 28px -8px #3a240a55;
 }

@@ -26,6 +26,7 @@ view Poster() {
     id="poster"
     class="poster"
     viewBox="0 0 {studio.paper.width} {studio.paper.height}"
+    style.--shape="{studio.paper.width} / {studio.paper.height}"
     role="img"
     aria-label={@description}
   >

@@ -25,7 +25,7 @@ fn expect_whole(caption: Caption, paper: Paper) {
   expect (report + aside).all(it => 18.0 < it.x < F64(paper.width) - 18.0)
 
   (above, below) = (report.map(it => it.y).sorted(), aside.map(it => it.y).sorted())
-  expect F64(paper.meadow().bottom) + 5.0 < above[0] and above[above.size - 1] + 3.0 < below[0]
+  expect F64(paper.ground_level()) + 10.0 < above[0] and above[above.size - 1] + 3.0 < below[0]
   expect below[below.size - 1] < F64(paper.height) - 64.0
 }
 

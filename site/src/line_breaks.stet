@@ -1,5 +1,8 @@
 // Decides which words go on each line of the poster. A journey depends on nothing else but a taboo.
 import ./alphabet { letter_height }
+import ./framing
+import ./paper { Paper }
+import ./taboo { Taboo }
 import ./typesetting { height_of, widest, width_of }
 
 // A word that's longer than this is broken across lines.
@@ -8,20 +11,39 @@ const longest_word = 16
 // A typed row that has more characters than this continues below.
 const longest_row = 20
 
-// The words are as large as they can be in a space that's this many times as wide as it's high.
+// On wide paper, he picks the lines that would be largest in a space that's this many times as wide
+// as it's high. Old links depend on that for their journeys.
 const ideal_shape = 2
 
 // He keeps to the rows that were typed, unless there's only one.
-pub fn lines_for(rows: [List<Text>]) -> List<Text> {
-  if rows is [words] { return best_lines(words) }
+pub fn lines_for(rows: [List<Text>], paper: Paper) -> List<Text> {
+  if rows is [words] {
+    return if paper == :wide { wide_lines(words) } else { largest_lines(words, paper) }
+  }
+
   rows.flat_map(words => wrap(words, line => line.size <= longest_row))
 }
 
-fn best_lines(words: [Text]) -> List<Text> {
+fn wide_lines(words: [Text]) -> List<Text> {
   // The widest measure comes first, so that a tie goes to the fullest first line.
   choices = List.filled_by(24, i => wrap(words, line => width_of(line) <= (27 - i) * letter_height))
   choices.min_by(lines => max(widest(lines), ideal_shape * height_of(lines)))
     else panic("there are measures to choose from")
+}
+
+// Tries narrower and narrower lines, until the widest can't be broken. A tie goes to the first.
+fn largest_lines(words: [Text], paper: Paper) -> List<Text> {
+  var choices = List<List<Text>>(), too_wide = Int.max_value()
+  loop {
+    lines = wrap(words, line => width_of(line) < too_wide)
+    if widest(lines) >= too_wide { break }
+    too_wide = widest(lines)
+    choices.push(lines)
+  }
+
+  // Letters are the same size under every taboo, so any one will do.
+  choices.min_by(lines => -framing.fit(typesetting.lay_out(lines, Taboo {}), paper.meadow()).scale)
+    else panic("there are lines to choose from")
 }
 
 fn wrap(words: [Text], fits: fn(Str) -> Bool) -> List<Text> {

@@ -1,5 +1,7 @@
-// A journey is decided by its words and its taboo, so the page's address can hold all of it.
+// A poster is decided by its rows, its taboo and its paper, so the page's address can hold all of
+// it.
 import router
+import ./paper { Paper }
 import ./taboo { Breadth, Direction, Taboo }
 
 // Whatever the address leaves out or gets wrong is as it would be on a first visit.
@@ -13,16 +15,21 @@ pub fn linked_taboo() -> Taboo {
   }
 }
 
-pub fn put_in_address(words: Str, taboo: Taboo) {
-  router.replace("?words={words}&unlucky={taboo.direction.name}&width={taboo.breadth.name}")
+pub fn linked_paper() -> Paper { Paper.from_name(recall("paper") else "") else :wide }
+
+pub fn put_in_address(words: Str, taboo: Taboo, paper: Paper) {
+  router.replace(
+    "?words={words}&unlucky={taboo.direction.name}&width={taboo.breadth.name}&paper={paper.name}"
+  )
 }
 
 // The address lags behind the controls, and has only the words that he can walk. So the tab keeps a
 // draft for a reload, along with the address that it belongs to.
-pub fn keep_draft(typed: Str, taboo: Taboo) {
+pub fn keep_draft(typed: Str, taboo: Taboo, paper: Paper) {
   is_whole = Storage.set(:session, "words", typed)
     and Storage.set(:session, "unlucky", taboo.direction.name)
     and Storage.set(:session, "width", taboo.breadth.name)
+    and Storage.set(:session, "paper", paper.name)
   _ = Storage.set(:session, "address", if is_whole { Window.address() } else { none })
 }
 

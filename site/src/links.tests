@@ -1,5 +1,5 @@
 import test_tabs { BrowserTab, css, wait }
-import ./reading { open_page }
+import ./reading { open_page, rows_on, written }
 
 with test_tabs
 
@@ -49,7 +49,7 @@ test "a reload in the middle of steady typing keeps every key" {
 }
 
 type ShortText = Text where it.size <= 12
-type Change = write(ShortText) | hesitate | turn(Direction) | widen(Breadth)
+type Change = write(ShortText) | hesitate | turn(Direction) | widen(Breadth) | change_paper(Paper)
 type Changes = List<Change> where it.size <= 3
 
 fn make(tab: BrowserTab, change: Change) {
@@ -61,11 +61,13 @@ fn make(tab: BrowserTab, change: Change) {
     :hesitate => wait(500ms)
     :turn(direction) => tab.click(direction.name)
     :widen(breadth) => tab.type("Width of the taboo", "{Int(breadth)}")
+    :change_paper(paper) => tab.click(paper.title)
   }
 }
 
 fn choices_on(tab: BrowserTab) -> List<Text> {
-  [tab.value("Your words")] + tab.texts(css("#words-advice, .almanac, .breadth .hint"))
+  [tab.value("Your words"), "{tab.attribute(css(".poster"), "viewBox") else ""}"]
+    + tab.texts(css("#words-advice, .almanac, .breadth .hint"))
 }
 
 test "a reload undoes no change, however soon it comes" (changes: Changes) {
@@ -90,7 +92,7 @@ test "a link has only what he walks, and another link isn't mistaken for the dra
   tab.type("Your words", "50%")
   tab.click("west")
   tab.click("Copy a link")
-  expect tab.copied()?.ends_with("/?words=50&unlucky=west&width=customary") == true
+  expect tab.copied()?.ends_with("/?words=50&unlucky=west&width=customary&paper=wide") == true
 
   tab.visit("/?words=hi")
   expect tab.value("Your words") == "hi" and tab.is_checked("south")
@@ -110,6 +112,36 @@ test "a mangled link falls back on the usual taboo" {
   tab = open_page(address: "/?words=hi&unlucky=up&width=9")
   expect tab.value("Your words") == "hi"
   expect tab.is_checked("south") and tab.is_visible("customary, 45°")
+}
+
+test "a link keeps the rows and the paper, and an unknown paper is wide" {
+  tab = open_page(address: "/?words=&unlucky=west")
+  tab.paste("Your words", "Gone to lunch.\nBack at 1:30")
+  tab.click("Square")
+  tab.click("Copy a link")
+  query = tab.copied()?.cut('?').1 else panic("no link was copied")
+
+  (word, paper, width) = each(("square", "Square", 900), ("nonsense", "Wide", 1200))
+  friend = open_page(address: "/?{query.replace("square", word)}")
+  friend.click("Finish")
+  expect friend.value("Your words") == "GONE TO LUNCH.\nBACK AT 1:30"
+  expect rows_on(friend) == [12, 10] and written(friend, ".nights") == "36"
+  expect friend.is_checked(paper)
+  expect friend.attribute(css(".poster"), "viewBox") == "0 0 {width} 900"
+
+  friend.click("Save the poster")
+  [file] = friend.downloads() else panic("there should be one download")
+  expect file.name == "courtier-gone-to-lunch-back-at-130.svg"
+  expect file.text().contains("viewBox=\"0 0 {width} 900\"")
+  expect file.text().contains("<title>GONE TO LUNCH. BACK AT 1:30</title>")
+}
+
+test "a link from before there was a choice of paper keeps its rows and nights" {
+  tab = open_page(
+    address: "/?words=GONE%20TO%20LUNCH.%20BACK%20AT%201%3A30&unlucky=west&width=customary"
+  )
+  tab.click("Finish")
+  expect tab.is_checked("Wide") and rows_on(tab) == [6, 10, 6] and written(tab, ".nights") == "42"
 }
 
 test "a linked L starts from its unluckier end on the poster, in its typeface and in the diary" {

@@ -11,7 +11,7 @@ pub table Paper | title: Str | width: Int | height: Int | wrapping_room: Int {
 // How far down the paper the grass has its roots. The captions and the total are below that.
 pub fn Paper.ground_level(self) -> Int { @height - 150 - @wrapping_room }
 
-// The part that the journey has to fit, between the compass and the captions.
+// The part that the journey has to fit, between the compass and the roots of the grass.
 pub fn Paper.meadow(self) -> Area {
-  Area { left: 10, top: 160, right: @width - 10, bottom: @ground_level() + 5 }
+  Area { left: 10, top: 160, right: @width - 10, bottom: @ground_level() - 5 }
 }

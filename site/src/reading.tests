@@ -56,3 +56,13 @@ pub fn duration(tab: BrowserTab) -> Int {
 pub fn degrees_off(bearing: Int, east: F64, south: F64) -> F64 {
   ((east.atan2(-south).to_degrees() - F64(bearing) + 180.0).floor_mod(360.0) - 180.0).abs()
 }
+
+// How long the journey takes, and where each leg of its wax is.
+pub fn journey_on(tab: BrowserTab) -> (Int, List<F64>) {
+  show_moment(tab, duration(tab))
+  strokes = List.filled_by(tab.count(css(".poster .wax path")), i => {
+    numbers_at(tab, ".poster .wax path:nth-child({i + 1})", "d")
+  })
+
+  (duration(tab), strokes.flat_map(it => it))
+}

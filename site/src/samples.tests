@@ -3,6 +3,7 @@
 import random
 import ./line_breaks
 import ./message { Message }
+import ./paper { Paper }
 import ./taboo { Breadth, Direction, Taboo }
 
 pub fn all_taboos() -> List<Taboo> {
@@ -15,7 +16,9 @@ pub fn walkable_characters() -> List<Text> {
 }
 
 // The poster's lines, when this is typed.
-pub fn lines_of(typed: Str) -> List<Text> { line_breaks.lines_for(Message(typed).rows) }
+pub fn lines_of(typed: Str, paper: Paper = :wide) -> List<Text> {
+  line_breaks.lines_for(Message(typed).rows, paper)
+}
 
 // Up to the longest message that he'll walk, in anything from one word to a word for each letter.
 // In half of them, some of the words start new rows.
@@ -32,6 +35,9 @@ pub fn random_text(seed: Int) -> Text {
   typed
 }
 
-pub fn random_lines(seed: Int) -> List<Text> { lines_of(random_text(seed)) }
+// The lines are broken for each paper in turn.
+pub fn random_lines(seed: Int) -> List<Text> {
+  lines_of(random_text(seed), paper: Paper.all[seed.floor_mod(3)])
+}
 
 expect all_taboos().size == 40 and walkable_characters().size >= 55

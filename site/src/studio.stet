@@ -11,14 +11,14 @@ import ./trip { Trip }
 
 pub var typed = links.linked_words()
 pub var taboo = links.linked_taboo()
-pub var paper = Paper.wide
+pub var paper = links.linked_paper()
 
 // How long he has been on his way, in milliseconds. It may be past the journey's end.
 var elapsed = if prefers_stillness() { scene.forever } else { 0 }
 var is_paused = false
 
 pub live message = Message(@typed)
-pub live lines = line_breaks.lines_for(@message.rows)
+pub live lines = line_breaks.lines_for(@message.rows, @paper)
 pub live trip = Trip(@lines, @taboo)
 pub live picture = poster.compose(@trip, @paper)
 pub live entries = diary.entries(@trip)
@@ -42,6 +42,12 @@ pub fn observe(chosen: Taboo) {
   finish()
 }
 
+pub fn change_paper(chosen: Paper) {
+  @paper = chosen
+  remember()
+  finish()
+}
+
 pub fn set_out(from: Int = 0) {
   @elapsed = from
   @is_paused = false
@@ -55,13 +61,13 @@ pub fn pause_at(time: Int) {
 pub fn finish() { @elapsed = scene.forever }
 
 fn remember() {
-  links.keep_draft(@typed, @taboo)
+  links.keep_draft(@typed, @taboo, @paper)
   update_address_soon()
 }
 
 pub fn update_address() {
-  links.put_in_address(@message.text(between_rows: "\n"), @taboo)
-  links.keep_draft(@typed, @taboo)
+  links.put_in_address(@message.text(between_rows: "\n"), @taboo, @paper)
+  links.keep_draft(@typed, @taboo, @paper)
 }
 
 // Browsers limit how often an address may change, so this waits for a gap in the typing.

@@ -1,6 +1,3 @@
-fieldset { margin: 0; padding: 0; border: 0 }
-legend { margin-bottom: 0.4rem; padding: 0 }
-
 .divination { display: flex; align-items: center; gap: 1rem }
 .almanac b { color: var(--foreground) }
 

@@ -1,6 +1,6 @@
 // These type rows, and read them back from the poster.
-import test_tabs { BrowserTab, css, wait }
-import ./reading { duration, numbers_at, open_page, rows_on, written }
+import test_tabs { css, wait }
+import ./reading { journey_on, open_page, rows_on, written }
 
 with test_tabs
 
@@ -27,16 +27,6 @@ test "Enter starts a row, and the poster, the typefaces and the diary all follow
   tab.type("Your words", "Gone to lunch. Back at 1:30")
   tab.click("Finish")
   expect rows_on(tab) == [6, 10, 6] and written(tab, ".nights") == "42"
-}
-
-// How long the journey takes, and where each leg of its wax is.
-fn journey_on(tab: BrowserTab) -> (Int, List<F64>) {
-  tab.click("Finish")
-  strokes = List.filled_by(tab.count(css(".poster .wax path")), i => {
-    numbers_at(tab, ".poster .wax path:nth-child({i + 1})", "d")
-  })
-
-  (duration(tab), strokes.flat_map(it => it))
 }
 
 test "typing the rows that he would choose gives the same journey, whatever is between them" {
