@@ -48,7 +48,7 @@ h1 svg { display: block; width: 100%; max-width: 20rem }
 
 .keepsakes { display: grid; grid-template-columns: auto auto; gap: 0.5rem }
 .keepsakes button { min-height: 2.6rem }
-.keepsakes .hint { grid-column: 1 / -1 }
+.keepsakes :is(.share, .hint) { grid-column: 1 / -1 }
 
 section { margin-top: 2.5rem }
 section > .hint { margin: 0.2rem 0 0.9rem }

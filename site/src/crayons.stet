@@ -28,6 +28,9 @@ pub fn colored(outline: Str, fill: Literal, edge: Literal = black, width: F64 = 
 
 pub const tooth_size = 130
 
+// The fill that repeats the tile below.
+pub const tooth_fill: Literal = "url(#tooth)"
+
 // Wax doesn't reach into the paper's pits. This tile of paper-colored flecks is repeated over the
 // whole drawing, which costs far less on each frame than a filter would.
 pub const tooth: List<Shape> = [flecks(1, 1300, 0.55), flecks(2, 520, 0.9), flecks(3, 90, 1.5)]

@@ -26,7 +26,7 @@ pub fn compose(trip: Trip, paper: Paper) -> List<Shape> {
   shapes += inscriptions.heading(trip.journey.taboo)
   shapes += inscriptions.captions(trip, paper)
   totals = inscriptions.nights_total(trip, paper)
-  (walk, tooth) = (field(trip, paper), sheet(paper, "url(#tooth)"))
+  (walk, tooth) = (field(trip, paper), sheet(paper, crayons.tooth_fill))
   proof layers_add_up(trip, shapes, totals, walk, tooth)
   shapes += totals
   shapes.push(walk)

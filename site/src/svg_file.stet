@@ -31,14 +31,6 @@ pub fn write(title: Str, picture: [Shape], paper: Paper, end: Int) -> Text {
     """
 }
 
-pub fn name_for(title: Str) -> Text {
-  words = title.lower_ascii()
-    .words()
-    .list()
-    .map(word => word.bytes.filter(it => it is 'a'..='z' | '0'..='9').utf8_lossy())
-  "courtier{words.filter(it => not it.is_empty()).map(it => "-{it}").join("")}.svg"
-}
-
 fn Film.curtain(self, paper: Paper) -> Text {
   keys: List<Key> = [Key { time: @length - fading_time, x: 0.0 }, Key { time: @length, x: 1.0 }]
   @animated(Track { effect: :opacity, keys }, [poster.sheet(paper, crayons.paper)])

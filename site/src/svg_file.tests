@@ -97,6 +97,3 @@ test "typed markup stays text, and every tag is closed" {
     expect file.split_text("<{name}").list().size == file.split_text("</{name}>").list().size
   }
 }
-
-expect name_for("IT'S 5 / LATE!") == "courtier-its-5-late.svg"
-expect name_for("?") == "courtier.svg"
