@@ -1,4 +1,4 @@
-// Just enough of the DevTools protocol for saved_poster.mjs to drive Chromium, with no packages.
+// Just enough of the DevTools protocol for the scripts here to drive Chromium, with no packages.
 import { spawn } from "node:child_process";
 import { once } from "node:events";
 import { existsSync } from "node:fs";
@@ -42,18 +42,20 @@ export function startChromium(profile) {
     return result;
   }
 
-  // Gives a way to run a function in the new tab, and get its answer.
+  // Gives a way to run a function in the new tab, and get its answer. Its `send` speaks to just
+  // that tab.
   async function openTab(url) {
     const { targetId } = await send("Target.createTarget", { url: "about:blank", newWindow: true });
     const { sessionId } = await send("Target.attachToTarget", { targetId, flatten: true });
     await send("Page.navigate", { url }, sessionId);
-    return async (code, ...values) => {
+    const run = async (code, ...values) => {
       const expression = `(${code})(...${JSON.stringify(values)})`;
       const options = { expression, awaitPromise: true, returnByValue: true, userGesture: true };
       const { result, exceptionDetails } = await send("Runtime.evaluate", options, sessionId);
       if (exceptionDetails) throw new Error(result.description);
       return result.value;
     };
+    return Object.assign(run, { send: (method, params) => send(method, params, sessionId) });
   }
 
   async function stop() {

@@ -4,14 +4,10 @@
 // posters to the brief's rules with a player of its own, so this ties that to a real browser, and
 // to the page.
 import assert from "node:assert/strict";
-import { once } from "node:events";
-import { existsSync, mkdtempSync, readFileSync, rmSync } from "node:fs";
-import { createServer } from "node:http";
-import { tmpdir } from "node:os";
-import { extname, join } from "node:path";
-import { setTimeout as sleep } from "node:timers/promises";
+import { existsSync } from "node:fs";
+import { join } from "node:path";
 import { pathToFileURL } from "node:url";
-import { startChromium } from "./chromium.mjs";
+import { until, withSite } from "./site.mjs";
 
 // The finished poster is held for seven seconds, and fades for half of one.
 const hold = 7000;
@@ -73,16 +69,8 @@ function expectAlike(saved, shown, when) {
   });
 }
 
-async function until(what, isReady) {
-  for (let tries = 0; !(await isReady()); tries++) {
-    assert(tries < 600, `gave up waiting for ${what}`);
-    await sleep(100);
-  }
-}
-
-async function compare(browser, address, folder) {
-  await browser.send("Browser.setDownloadBehavior", { behavior: "allow", downloadPath: folder });
-  const page = await browser.openTab(`${address}/?words=be+late&unlucky=south&width=prudent`);
+async function compare(browser, address, folder, query) {
+  const page = await browser.openTab(`${address}/?${query}&unlucky=south&width=prudent`);
   await until("the page", () => page(() => document.querySelector(".poster") !== null));
   const end = await page(() => Number(document.querySelector(".playback input").max));
 
@@ -113,22 +101,7 @@ async function compare(browser, address, folder) {
   expectAlike(await filmAt(film, 0), finished, "with no animation");
 }
 
-const types = { ".html": "text/html", ".js": "text/javascript", ".css": "text/css" };
-const server = createServer((request, response) => {
-  const { pathname } = new URL(request.url, "http://127.0.0.1");
-  const file = join(process.env.SITE, pathname === "/" ? "index.html" : pathname);
-  const type = types[extname(file)];
-  if (!type || !existsSync(file)) return response.writeHead(404).end();
-  response.writeHead(200, { "content-type": type }).end(readFileSync(file));
-});
-
-await once(server.listen(0, "127.0.0.1"), "listening");
-const folder = mkdtempSync(join(tmpdir(), "courtier-"));
-const browser = startChromium(join(folder, "profile"));
-try {
-  await compare(browser, `http://127.0.0.1:${server.address().port}`, folder);
-} finally {
-  await browser.stop();
-  server.close();
-  rmSync(folder, { recursive: true, maxRetries: 10 });
+// On tall paper, some of the captions wrap.
+for (const query of ["words=be+late", "words=be%0Alate&paper=tall"]) {
+  await withSite((browser, address, folder) => compare(browser, address, folder, query));
 }

@@ -17,14 +17,17 @@ pub fn write(picture: [Shape], paper: Paper, now: Int) -> Blob? {
   grain = try pen.create_pattern(tile.canvas, "repeat")
   grain.set_transform(a: 1.0 / F64(pixels_a_unit), d: 1.0 / F64(pixels_a_unit))
   Painter { pen, now, grain }.paint(picture)
-  await pen.canvas.blob("image/png")
+  file = await pen.canvas.blob("image/png") catch _ { none }
+
+  // A browser that's short of memory may wipe a canvas. An older one can't be asked about that.
+  if (pen.is_context_lost() catch _ { false }) { none } else { file }
 }
 
 fn pen_for(width: Int, height: Int) -> CanvasRenderingContext2D? {
   canvas = document.create_element("canvas")
   canvas.width = width * pixels_a_unit
   canvas.height = height * pixels_a_unit
-  pen = try canvas.get_context("2d")
+  pen = try (canvas.get_context("2d") catch _ { none })
   pen.scale(pixels_a_unit, pixels_a_unit)
   pen.line_cap = :round
   pen.line_join = :round
