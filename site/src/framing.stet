@@ -1,5 +1,5 @@
 // Makes a journey as large as it can be, while all that's drawn along it stays inside a field.
-import ./course { Course }
+import ./course { Course, is_near }
 import ./detour
 import ./geometry { Point }
 import ./typesetting { Layout }
@@ -17,8 +17,31 @@ pub const parts = 10_000
 // the highest, his train the furthest east, and the night sky the furthest west and south.
 pub const overhang = Area { left: -660, top: -1250, right: 830, bottom: 280 }
 
+// Whether all that's drawn round this point of the ground lands inside the field.
+pub spec fn has_room(field: Area, placement: Placement, point: Point) -> Bool {
+  (x, y, scale) = (placement.x, placement.y, placement.scale)
+  field.left * parts <= x + (point.x + overhang.left) * scale
+    and x + (point.x + overhang.right) * scale <= field.right * parts
+    and field.top * parts <= y + (point.y + overhang.top) * scale
+    and y + (point.y + overhang.bottom) * scale <= field.bottom * parts
+}
+
 // The words go as near to the middle of the field as he and his night sky allow.
 pub fn fit(layout: Layout, field: Area) -> Placement {
+  require field.left <= field.right and field.top <= field.bottom
+
+  // There's room for him wherever a detour could take him.
+  claim every stroke in layout.course.strokes {
+    every point: Point {
+      if is_near(stroke, detour.reach, point) { has_room(field, result, point) }
+    }
+  }
+
+  // At any larger scale, that room would be too wide or too high for the field.
+  spec needed = ground_for(layout.course)
+  claim (result.scale + 1) * (needed.right - needed.left) > (field.right - field.left) * parts
+    or (result.scale + 1) * (needed.bottom - needed.top) > (field.bottom - field.top) * parts
+
   ground = ground_for(layout.course)
   scale = min(
     (field.right - field.left) * parts / (ground.right - ground.left),
@@ -42,12 +65,24 @@ pub fn fit(layout: Layout, field: Area) -> Placement {
 
 // It goes by the strokes and not the detours, so the letters are the same size under every taboo.
 fn ground_for(course: Course) -> Area {
+  claim has_room_for_detour(result, course.end)
+  claim every stroke in course.strokes {
+    has_room_for_detour(result, stroke.from) and has_room_for_detour(result, stroke.to)
+  }
+
   var ground = room_round(course.end)
   for stroke in course.strokes {
     ground = ground.joined(room_round(stroke.from)).joined(room_round(stroke.to))
   }
 
   ground
+}
+
+spec fn has_room_for_detour(ground: Area, point: Point) -> Bool {
+  ground.left <= point.x - detour.reach + overhang.left
+    and ground.top <= point.y - detour.reach + overhang.top
+    and point.x + detour.reach + overhang.right <= ground.right
+    and point.y + detour.reach + overhang.bottom <= ground.bottom
 }
 
 // All that might be drawn on a detour from here.

@@ -17,6 +17,11 @@ pub data Message {
 }
 
 pub fn Message.new(typed: Str) -> Message {
+  claim result.rows.size <= 6 and result.rows.sum(row => row.sum(word => word.size)) <= 48
+  claim every row in result.rows {
+    row.size > 0 and every word in row { word.size > 0 }
+  }
+
   var unknown = List<Text>(), rows = List<List<Text>>()
   for typed_row in unicode.split_where(typed, is_line_break) {
     words = walkable_words(typed_row, edit unknown)
@@ -25,8 +30,17 @@ pub fn Message.new(typed: Str) -> Message {
 
   var message = Message { unknown, has_more_rows: rows.size > most_rows }, room = most_letters
   for words in rows[..min(most_rows, rows.size)] {
+    invariant room >= 0 and message.rows.sum(it => it.sum(word => word.size)) + room == most_letters
+    invariant every it in message.rows {
+      it.size > 0 and every word in it { word.size > 0 }
+    }
+
     var row = List<Text>()
+    spec room_for_row = room
     for word in words {
+      invariant room >= 0 and row.sum(it => it.size) + room == room_for_row
+      invariant every it in row { it.size > 0 }
+
       kept = word.first_bytes(room)
       if kept.size < word.size { message.is_cut_short = true }
       if not kept.is_empty() { row.push(kept) }

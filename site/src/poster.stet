@@ -1,7 +1,9 @@
 // Puts the whole poster together.
 import ./courtier
+import ./course { is_near }
 import ./crayons
-import ./framing
+import ./detour
+import ./framing { Placement, has_room }
 import ./inscriptions
 import ./lodgings
 import ./paper { Paper }
@@ -41,9 +43,19 @@ pub fn sheet(paper: Paper, fill: Literal) -> Shape {
 fn field(trip: Trip, paper: Paper) -> Shape {
   claim has_only_houses([result], trip)
 
-  spot = framing.fit(trip.layout, paper.meadow())
+  spot = placement_of(trip, paper)
   parts = F64(framing.parts)
   placed(F64(spot.x) / parts, F64(spot.y) / parts, ground(trip), scale: F64(spot.scale) / parts)
+}
+
+fn placement_of(trip: Trip, paper: Paper) -> Placement {
+  // At both ends of every leg, there's room in the meadow for him, a cottage and the night sky.
+  claim every leg in trip.journey.legs {
+    has_room(paper.meadow(), result, leg.from) and has_room(paper.meadow(), result, leg.to)
+  }
+
+  proof legs_keep_near(trip)
+  framing.fit(trip.layout, paper.meadow())
 }
 
 // The journey's layers, from back to front.

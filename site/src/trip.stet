@@ -12,6 +12,7 @@ pub type Trip {
 }
   // He walks this layout's strokes, in order and once each.
   claim finished_strokes(@journey.legs) == @layout.course.strokes
+  claim every leg in @journey.legs { @layout.course.strokes.has(leg.stroke) }
   claim @timetable.map(it => it.leg) == @journey.legs
   claim is_in_order(@timetable)
 
