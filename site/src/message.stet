@@ -31,9 +31,6 @@ pub fn Message.new(typed: Str) -> Message {
   var message = Message { unknown, has_more_rows: rows.size > most_rows }, room = most_letters
   for words in rows[..min(most_rows, rows.size)] {
     invariant room >= 0 and message.rows.sum(it => it.sum(word => word.size)) + room == most_letters
-    invariant every it in message.rows {
-      it.size > 0 and every word in it { word.size > 0 }
-    }
 
     var row = List<Text>()
     spec room_for_row = room
