@@ -52,6 +52,11 @@ test "no cottage hides another, for any character at any place in a message" {
   }
 }
 
+test "no cottage hides another on the way between rows of one character" {
+  taboo = each(all_taboos())
+  for character in walkable_characters() { expect_room_for_all(List.filled(6, character), taboo) }
+}
+
 test "no cottage hides another, whatever the message" (seed: Int, taboo: Taboo) {
   expect_room_for_all(random_lines(seed), taboo)
 }

@@ -445,6 +445,23 @@ fn expect_clear_writing(walked: Trip, paper: Paper) {
   }
 }
 
+test "the widest and the tallest signs stay on every paper, and clear of the writing" {
+  typed = each(
+    "{"W".repeat(16)} WWW\n".repeat(3),
+    "{"#".repeat(17)}\n".repeat(2) + ",\n".repeat(4),
+    "(\n,",
+    ".",
+  )
+  paper = each(Paper.all)
+  expect_clear_writing(
+    Trip(lines_of(typed, paper: paper), Taboo {
+      direction: each(:south, :east),
+      breadth: :insufferable,
+    }),
+    paper,
+  )
+}
+
 test "the journey stays on the paper, and clear of the writing" {
   expect_clear_writing(sample_trip(each(0..40)), each(Paper.all))
 }
@@ -456,6 +473,63 @@ test "he and his night sky don't hide the line about the calendar from the top r
     ("A\nB\nC\nD\nE\nF", Direction.north, Breadth.insufferable),
   )
   expect_clear_writing(Trip(lines_of(typed), Taboo { direction, breadth }), each(Paper.all))
+}
+
+// The claims about his room take this much for granted.
+test "nothing is drawn further from his crayon's tip than the overhang allows" {
+  walked = Trip(["SZ", "E"], Taboo { direction: each(Direction.all), breadth: :devout })
+  film = play(walked)
+  for it in walked.timetable {
+    for moment in [
+      it.walk.until - 1,
+      it.night.from + 5,
+      (it.night.from + it.night.until) / 2,
+      it.night.until - 5,
+    ] {
+      if not it.leg.ends_at_house and moment != it.walk.until - 1 { continue }
+      marks = film.at(moment).filter(mark => mark.has_corners())
+      (tip, edges) = (it.leg.to, framing.overhang)
+      allowed = bounds_of(
+        [tip.moved(edges.left, edges.top), tip.moved(edges.right, edges.bottom)].map(
+          corner => on_paper(marks, corner)
+        )
+      )
+      newest_house = if marks.any(mark => mark.class == "night") {
+        layer(marks, "house").last()?.owner
+      } else {
+        none
+      }
+
+      for mark in marks {
+        if mark.class is "courtier" | "night" | "moon" or mark.owner == newest_house {
+          expect allowed.holds(outer_bounds(mark))
+        }
+      }
+    }
+  }
+}
+
+test "the words are so large that between them, the taboos use nine tenths of the meadow" {
+  set_time_limit(120s)
+  typed = each("I", "BACK IN FIVE MINUTES", "Gone to lunch.\nBack at 1:30", "A\nB\nC\nD\nE\nF")
+  paper = each(Paper.all)
+  var reached = List<Spot>()
+  lines = lines_of(typed, paper: paper)
+  trips = all_taboos().map(taboo => Trip(lines, taboo))
+  for (east, south) in [(1, 0), (-1, 0), (0, 1), (0, -1)] {
+    walked = trips.max_by(
+      one => one.journey.houses().map(it => it.x * east + it.y * south).max() else -100_000
+    ) else panic("there are taboos")
+    film = play(walked, paper: paper)
+    for moment in extreme_moments(walked) {
+      marks = film.at(moment).filter(it => it.class is "courtier" | "night" and it.has_corners())
+      reached += marks.flat_map(it => it.corners())
+    }
+  }
+
+  (used, meadow) = (bounds_of(reached), paper.meadow())
+  expect used.width() > 0.9 * F64(meadow.right - meadow.left)
+    or used.height() > 0.9 * F64(meadow.bottom - meadow.top)
 }
 
 // This is how the words were sized when he could still walk over the heading.

@@ -142,3 +142,13 @@ test "he rests clear of the houses on the lines above too" (seed: Int, taboo: Ta
   walked = Trip(random_lines(seed), taboo)
   expect walked.journey.houses().all(it => is_clear_of(it, walked.layout.course.end))
 }
+
+test "he rests clear of the houses on the way to a last row of one character" {
+  taboo = each(all_taboos())
+  for above in [".", "W", "WIDE"] {
+    for character in walkable_characters() {
+      walked = Trip([above, character], taboo)
+      expect walked.journey.houses().all(it => is_clear_of(it, walked.layout.course.end))
+    }
+  }
+}
