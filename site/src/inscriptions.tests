@@ -1,4 +1,5 @@
 import ./alphabet
+import ./pace { Pace }
 import ./player { Spot }
 import ./reading { number_after, numbers_in }
 import ./remarks
@@ -84,7 +85,7 @@ test "the captions so far never tell of more nights than the total shows" (
   seed: Int,
   taboo: Taboo,
 ) {
-  walked = Trip(random_lines(seed), taboo)
+  walked = Trip(random_lines(seed), taboo, pace: each(Pace.all))
   totals = nights_total(walked, :wide)
   var told = 0
   for (time, caption) in captions_seen(walked) {
@@ -113,13 +114,15 @@ test "a caption comes with its letter's last wax or house, and stays for two sec
   seed: Int,
   taboo: Taboo,
 ) {
-  expect_timely_captions(Trip(random_lines(seed), taboo))
+  expect_timely_captions(Trip(random_lines(seed), taboo, pace: each(Pace.all)))
 }
 
 // A small last mark may be less than half of the way from the letter before to where he stops.
 test "no last character hurries the caption before it" {
-  taboo = each(all_taboos())
+  (taboo, pace) = (each(all_taboos()), each(Pace.all))
   for first in ["V", "L"] {
-    for last in walkable_characters() { expect_timely_captions(Trip([first + last], taboo)) }
+    for last in walkable_characters() {
+      expect_timely_captions(Trip([first + last], taboo, pace: pace))
+    }
   }
 }

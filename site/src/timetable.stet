@@ -1,11 +1,13 @@
 // When he walks each leg and sleeps in each house. Times are in milliseconds from the start.
 import ./detour { Leg }
 import ./journey { Journey }
+import ./pace { Pace }
 
 // A span includes its start, and not its end.
 pub data Span { from: Int, until: Int }
 
 pub fn Span.has(self, time: Int) -> Bool { @from <= time < @until }
+pub fn Span.length(self) -> Int { @until - @from }
 
 // The night is empty unless the leg ends at a house.
 pub data TimedLeg { leg: Leg, walk: Span, night: Span }
@@ -48,8 +50,8 @@ pub fn done_by(legs: [TimedLeg]) -> Int {
   deeds.map(it => it.walk.until).max() else panic("a letter has some wax")
 }
 
-// A caption stays for two seconds at least. The rest allows for a late frame.
-pub const reading_time = 2200
+// The sky would flicker if a night were any shorter.
+pub const shortest_night = 400
 
 const opening = 600
 const units_a_second = 2400
@@ -57,6 +59,7 @@ const units_a_second = 2400
 // He dawdles over an easy letter, so that there's time to read the caption about the last one.
 const least_letter_time = 3000
 
+// This is the stately timetable.
 pub fn schedule(journey: Journey) -> List<TimedLeg> {
   claim result.map(it => it.leg) == journey.legs
   claim is_in_order(result)
@@ -67,7 +70,7 @@ pub fn schedule(journey: Journey) -> List<TimedLeg> {
   // The last letter's caption doesn't wait for him to step aside, so he may have to go slower
   // still.
   last_wax = journey.legs.find_last_where(it => it.stroke.is_drawn) else -1
-  limits = letter_speeds(journey.legs[..last_wax + 1], night_time, reading_time)
+  limits = letter_speeds(journey.legs[..last_wax + 1], night_time, Pace.stately.reading_time)
 
   var timed = List<TimedLeg>(), now = opening
   for leg in journey.legs {
@@ -90,8 +93,8 @@ pub fn schedule(journey: Journey) -> List<TimedLeg> {
   timed
 }
 
-// Nights pass more quickly when there are many, but never so quickly that they'd flicker.
-fn night_time_for(nights: Size) -> Int { (25_000 / max(1, nights)).clamp(400, 1200) }
+// Nights pass more quickly when there are many.
+fn night_time_for(nights: Size) -> Int { (25_000 / max(1, nights)).clamp(shortest_night, 1200) }
 
 fn letter_speeds(legs: [Leg], night_time: Int, least_time: Int) -> Map<Int, Int> {
   claim every _, speed in result { speed > 0 }

@@ -1,13 +1,16 @@
-// All that follows from some lines of words and a taboo.
+// All that follows from some lines of words, a taboo and a pace.
 import ./detour { finished_strokes }
+import ./haste
 import ./journey { Journey }
+import ./pace { Pace }
 import ./taboo { Taboo }
-import ./timetable { TimedLeg, done_by, is_in_order, nights_by, reading_time }
+import ./timetable { TimedLeg, done_by, is_in_order, nights_by }
 import ./typesetting { Layout }
 
 pub type Trip {
   pub readonly layout: Layout,
   pub readonly journey: Journey,
+  pub readonly pace: Pace,
   pub readonly timetable: List<TimedLeg>,
 }
   // He walks this layout's strokes, in order and once each.
@@ -16,13 +19,15 @@ pub type Trip {
   claim @timetable.map(it => it.leg) == @journey.legs
   claim is_in_order(@timetable)
 
-pub fn Trip.new(lines: [Text], taboo: Taboo) -> Trip {
+pub fn Trip.new(lines: [Text], taboo: Taboo, pace: Pace = :stately) -> Trip {
   claim result.journey.taboo == taboo
   claim result.layout == typesetting.lay_out(lines, taboo)
 
   layout = typesetting.lay_out(lines, taboo)
   planned = journey.plan(taboo, layout.course)
-  Trip { layout, timetable: timetable.schedule(planned), journey: planned }
+  stately = timetable.schedule(planned)
+  timed = if pace == :brisk { haste.hurry(stately) } else { stately }
+  Trip { layout, journey: planned, pace, timetable: timed }
 }
 
 // The legs of one letter, including those on the way to it.
@@ -52,5 +57,5 @@ pub fn Trip.end(self) -> Int {
   claim nights_by(@timetable, result) == @journey.legs.count(leg => leg.ends_at_house)
 
   last = @timetable.last() else return 0
-  max(last.walk.until, done_by(@timetable) + reading_time)
+  max(last.walk.until, done_by(@timetable) + @pace.reading_time)
 }
