@@ -46,6 +46,26 @@ h1 svg { display: block; width: 100%; max-width: 20rem }
 .words { display: grid; gap: 0.3rem }
 .words textarea { field-sizing: fixed; background: var(--paper); font-size: 1.1rem; line-height: 1.2; letter-spacing: 0.04em }
 
+/* A row of radio buttons that look like buttons. */
+.choices { display: grid; gap: 0.5rem }
+
+.choices label {
+  position: relative;
+  display: flex;
+  justify-content: center;
+  align-items: center;
+  gap: 0.5rem;
+  min-height: 2.4rem;
+  border-radius: var(--radius);
+  background: var(--paper);
+  box-shadow: 0 1px 2px #0003;
+}
+
+.choices input { position: absolute; width: 100%; height: 100%; margin: 0; opacity: 0; cursor: pointer }
+.choices label:hover { background: #fff }
+.choices label:has(:checked) { background: var(--primary); color: var(--primary-foreground) }
+.choices label:has(:focus-visible) { outline: 2px solid var(--foreground); outline-offset: 2px }
+
 .keepsakes { display: grid; grid-template-columns: auto auto; gap: 0.5rem }
 .keepsakes button { min-height: 2.6rem }
 .keepsakes :is(.share, .hint) { grid-column: 1 / -1 }

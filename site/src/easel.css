@@ -10,8 +10,8 @@
   box-shadow: 0 1px 2px #0003, 0 10px 28px -8px #3a240a55;
 }
 
-.playback { display: flex; align-items: center; gap: 0.9rem }
-.playback input { flex: 1; min-width: 0 }
+.playback { display: flex; flex-wrap: wrap; justify-content: center; align-items: center; gap: 0.6rem 0.9rem }
+.playback input { flex: 1 1 4rem; min-width: 0 }
 .play { min-width: 7.5rem }
 
 .subtitle { display: none; min-height: 2lh; line-height: 1.25; font-style: italic; text-align: center }

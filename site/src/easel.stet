@@ -2,6 +2,7 @@
 import icons { Icon }
 import ./crayons
 import ./diary
+import ./pace_picker { PacePicker }
 import ./stage { Shapes }
 import ./studio
 
@@ -98,5 +99,6 @@ view Playback() {
     <button disabled={studio.is_finished} on.click={studio.finish()}>
       <Icon name={icons.skip_forward}/>"Finish"
     </button>
+    <PacePicker/>
   </div>
 }

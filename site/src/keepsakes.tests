@@ -1,4 +1,4 @@
-import test_tabs { BrowserTab, TestFile, wait }
+import test_tabs { BrowserTab, TestFile, css, wait }
 import ./reading { open_page, show_moment, written }
 import ./taboo { Taboo }
 import ./trip { Trip }
@@ -35,6 +35,18 @@ test "a picture taken during his first night is of the finished poster, and leav
 
   tab.click("Finish")
   expect save_a_picture(tab).body == file.body
+}
+
+test "a picture is the same at both paces" {
+  set_time_limit(120s)
+  tab = open_page(address: "/?words=HEN")
+  stately = save_a_picture(tab)
+  tab.click("Brisk")
+  expect save_a_picture(tab).body == stately.body
+
+  tab.click("Finish")
+  expect tab.count(css(".poster .house")) == 8
+  expect written(tab, ".report").starts_with("The message took nine days.")
 }
 
 test "he walks on while a picture is saved, and there's no picture without words" {

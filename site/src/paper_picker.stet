@@ -5,7 +5,7 @@ import ./studio
 pub view PaperPicker() {
   <fieldset>
     <legend>"Paper"</legend>
-    <div class="papers">
+    <div class="papers choices">
       for paper in Paper.all {
         <label>
           <input

@@ -3,6 +3,7 @@ import ./diary
 import ./line_breaks
 import ./links
 import ./message { Message }
+import ./pace { Pace }
 import ./paper { Paper }
 import ./poster
 import ./scene
@@ -12,6 +13,7 @@ import ./trip { Trip }
 pub var typed = links.linked_words()
 pub var taboo = links.linked_taboo()
 pub var paper = links.linked_paper()
+pub var pace = Pace.stately
 
 // How long he has been on his way, in milliseconds. It may be past the journey's end.
 var elapsed = if prefers_stillness() { scene.forever } else { 0 }
@@ -19,7 +21,7 @@ var is_paused = false
 
 pub live message = Message(@typed)
 pub live lines = line_breaks.lines_for(@message.rows, @paper)
-pub live trip = Trip(@lines, @taboo)
+pub live trip = Trip(@lines, @taboo, pace: @pace)
 pub live picture = poster.compose(@trip, @paper)
 pub live entries = diary.entries(@trip)
 pub live end = @trip.end()
@@ -46,6 +48,12 @@ pub fn change_paper(chosen: Paper) {
   @paper = chosen
   remember()
   finish()
+}
+
+// He stays where he is, and goes on as he was.
+pub fn change_pace(chosen: Pace) {
+  @elapsed = @trip.matching_moment(@now, Trip(@lines, @taboo, pace: chosen))
+  @pace = chosen
 }
 
 pub fn set_out(from: Int = 0) {

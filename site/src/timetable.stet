@@ -9,6 +9,13 @@ pub data Span { from: Int, until: Int }
 pub fn Span.has(self, time: Int) -> Bool { @from <= time < @until }
 pub fn Span.length(self) -> Int { @until - @from }
 
+// The time that's as far through the other span as this time is through this one.
+pub fn Span.carry(self, time: Int, other: Span) -> Int {
+  require @has(time)
+
+  other.from + (time - @from) * other.length() / @length()
+}
+
 // The night is empty unless the leg ends at a house.
 pub data TimedLeg { leg: Leg, walk: Span, night: Span }
 

@@ -4,7 +4,7 @@ import ./haste
 import ./journey { Journey }
 import ./pace { Pace }
 import ./taboo { Taboo }
-import ./timetable { TimedLeg, done_by, is_in_order, nights_by }
+import ./timetable { Span, TimedLeg, done_by, is_in_order, nights_by }
 import ./typesetting { Layout }
 
 pub type Trip {
@@ -58,4 +58,30 @@ pub fn Trip.end(self) -> Int {
 
   last = @timetable.last() else return 0
   max(last.walk.until, done_by(@timetable) + @pace.reading_time)
+}
+
+// When the same journey at another pace has got as far as this one has now.
+pub fn Trip.matching_moment(self, now: Int, other: Trip) -> Int {
+  require now >= 0 and other.journey == @journey
+
+  if now >= @end() { return other.end() }
+  if @timetable.find_where(it => now < it.night.until) is some(at) {
+    (ours, theirs) = (@timetable[at], other.timetable[at])
+    if ours.night.has(now) { return ours.night.carry(now, theirs.night) }
+    if ours.walk.has(now) { return ours.walk.carry(now, theirs.walk) }
+
+    // He hasn't set out yet.
+    return Span { from: 0, until: ours.walk.from }.carry(now, Span {
+      from: 0,
+      until: theirs.walk.from,
+    })
+  }
+
+  // If the other has no wait at its end, he's left just short of stopping, so as not to finish.
+  min(@last_wait().carry(now, other.last_wait()), other.end() - 1)
+}
+
+// He has stopped, but the last letter's caption hasn't had its time. This may be empty.
+fn Trip.last_wait(self) -> Span {
+  Span { from: @timetable[@timetable.size - 1].night.until, until: @end() }
 }
