@@ -102,6 +102,6 @@ async function compare(browser, address, folder, query) {
 }
 
 // On tall paper, some of the captions wrap.
-for (const query of ["words=be+late", "words=be%0Alate&paper=tall"]) {
+for (const query of ["words=be+late", "words=be%0Alate&paper=tall", "words=be+late&pace=brisk"]) {
   await withSite((browser, address, folder) => compare(browser, address, folder, query));
 }

@@ -1,6 +1,7 @@
-// A poster is decided by its rows, its taboo and its paper, so the page's address can hold all of
-// it.
+// A poster is decided by its rows, its taboo, its paper and its pace, so the page's address can
+// hold all of it.
 import router
+import ./pace { Pace }
 import ./paper { Paper }
 import ./taboo { Breadth, Direction, Taboo }
 
@@ -16,20 +17,22 @@ pub fn linked_taboo() -> Taboo {
 }
 
 pub fn linked_paper() -> Paper { Paper.from_name(recall("paper") else "") else :wide }
+pub fn linked_pace() -> Pace { Pace.from_name(recall("pace") else "") else :stately }
 
-pub fn put_in_address(words: Str, taboo: Taboo, paper: Paper) {
+pub fn put_in_address(words: Str, taboo: Taboo, paper: Paper, pace: Pace) {
   router.replace(
-    "?words={words}&unlucky={taboo.direction.name}&width={taboo.breadth.name}&paper={paper.name}"
+    "?words={words}&unlucky={taboo.direction.name}&width={taboo.breadth.name}&paper={paper.name}&pace={pace.name}"
   )
 }
 
 // The address lags behind the controls, and has only the words that he can walk. So the tab keeps a
 // draft for a reload, along with the address that it belongs to.
-pub fn keep_draft(typed: Str, taboo: Taboo, paper: Paper) {
+pub fn keep_draft(typed: Str, taboo: Taboo, paper: Paper, pace: Pace) {
   is_whole = Storage.set(:session, "words", typed)
     and Storage.set(:session, "unlucky", taboo.direction.name)
     and Storage.set(:session, "width", taboo.breadth.name)
     and Storage.set(:session, "paper", paper.name)
+    and Storage.set(:session, "pace", pace.name)
   _ = Storage.set(:session, "address", if is_whole { Window.address() } else { none })
 }
 

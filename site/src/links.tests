@@ -1,5 +1,5 @@
 import test_tabs { BrowserTab, css, wait }
-import ./reading { open_page, rows_on, written }
+import ./reading { duration, open_page, rows_on, written }
 
 with test_tabs
 
@@ -49,7 +49,15 @@ test "a reload in the middle of steady typing keeps every key" {
 }
 
 type ShortText = Text where it.size <= 12
-type Change = write(ShortText) | hesitate | turn(Direction) | widen(Breadth) | change_paper(Paper)
+
+type Change =
+  | write(ShortText)
+  | hesitate
+  | turn(Direction)
+  | widen(Breadth)
+  | change_paper(Paper)
+  | change_pace(Pace)
+
 type Changes = List<Change> where it.size <= 3
 
 fn make(tab: BrowserTab, change: Change) {
@@ -62,12 +70,16 @@ fn make(tab: BrowserTab, change: Change) {
     :turn(direction) => tab.click(direction.name)
     :widen(breadth) => tab.type("Width of the taboo", "{Int(breadth)}")
     :change_paper(paper) => tab.click(paper.title)
+    :change_pace(pace) => tab.click(pace.title)
   }
 }
 
 fn choices_on(tab: BrowserTab) -> List<Text> {
-  [tab.value("Your words"), "{tab.attribute(css(".poster"), "viewBox") else ""}"]
-    + tab.texts(css("#words-advice, .almanac, .breadth .hint"))
+  [
+    tab.value("Your words"),
+    "{tab.attribute(css(".poster"), "viewBox") else ""}",
+    "{tab.is_checked("Brisk")}",
+  ] + tab.texts(css("#words-advice, .almanac, .breadth .hint"))
 }
 
 test "a reload undoes no change, however soon it comes" (changes: Changes) {
@@ -92,7 +104,8 @@ test "a link has only what he walks, and another link isn't mistaken for the dra
   tab.type("Your words", "50%")
   tab.click("west")
   tab.click("Copy a link")
-  expect tab.copied()?.ends_with("/?words=50&unlucky=west&width=customary&paper=wide") == true
+  expect tab.copied()?.ends_with("/?words=50&unlucky=west&width=customary&paper=wide&pace=stately")
+    == true
 
   tab.visit("/?words=hi")
   expect tab.value("Your words") == "hi" and tab.is_checked("south")
@@ -134,6 +147,35 @@ test "a link keeps the rows and the paper, and an unknown paper is wide" {
   expect file.name == "courtier-gone-to-lunch-back-at-130.svg"
   expect file.text().contains("viewBox=\"0 0 {width} 900\"")
   expect file.text().contains("<title>GONE TO LUNCH. BACK AT 1:30</title>")
+}
+
+test "a link and a reload keep the pace, and a missing or unknown one is Stately" {
+  tab = open_page(address: "/?words=HEN&paper=tall")
+  stately_end = duration(tab)
+  tab.click("Brisk")
+  brisk_end = duration(tab)
+  tab.click("Copy a link")
+  query = tab.copied()?.cut('?').1 else panic("no link was copied")
+  expect brisk_end < stately_end
+
+  (ending, pace, end) = each(
+    ("&pace=brisk", "Brisk", brisk_end),
+    ("", "Stately", stately_end),
+    ("&pace=headlong", "Stately", stately_end),
+  )
+  friend = open_page(address: "/?{query.replace("&pace=brisk", ending)}")
+  for _ in 0..2 {
+    expect friend.is_checked(pace) and friend.is_checked("Tall") and duration(friend) == end
+    friend.reload()
+  }
+}
+
+test "a reload keeps a pace that was only just chosen" {
+  (linked, chosen) = each(("stately", "Brisk"), ("brisk", "Stately"))
+  tab = open_page(address: "/?words=HEN&pace={linked}")
+  tab.click(chosen)
+  tab.reload()
+  expect tab.is_checked(chosen)
 }
 
 test "a link from before there was a choice of paper keeps its rows and nights" {

@@ -13,7 +13,7 @@ import ./trip { Trip }
 pub var typed = links.linked_words()
 pub var taboo = links.linked_taboo()
 pub var paper = links.linked_paper()
-pub var pace = Pace.stately
+pub var pace = links.linked_pace()
 
 // How long he has been on his way, in milliseconds. It may be past the journey's end.
 var elapsed = if prefers_stillness() { scene.forever } else { 0 }
@@ -54,6 +54,7 @@ pub fn change_paper(chosen: Paper) {
 pub fn change_pace(chosen: Pace) {
   @elapsed = @trip.matching_moment(@now, Trip(@lines, @taboo, pace: chosen))
   @pace = chosen
+  remember()
 }
 
 pub fn set_out(from: Int = 0) {
@@ -69,13 +70,13 @@ pub fn pause_at(time: Int) {
 pub fn finish() { @elapsed = scene.forever }
 
 fn remember() {
-  links.keep_draft(@typed, @taboo, @paper)
+  links.keep_draft(@typed, @taboo, @paper, @pace)
   update_address_soon()
 }
 
 pub fn update_address() {
-  links.put_in_address(@message.text(between_rows: "\n"), @taboo, @paper)
-  links.keep_draft(@typed, @taboo, @paper)
+  links.put_in_address(@message.text(between_rows: "\n"), @taboo, @paper, @pace)
+  links.keep_draft(@typed, @taboo, @paper, @pace)
 }
 
 // Browsers limit how often an address may change, so this waits for a gap in the typing.
