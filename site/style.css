@@ -21,7 +21,7 @@ button:not(.primary, .plain):enabled:hover { background: #fff }
 
 /* The poster is as large as it can be while it and its controls fit in the window. */
 main {
-  max-width: calc(25rem + max(44rem, (100dvh - 6rem) * 4 / 3));
+  max-width: calc(25rem + max(44rem, (100dvh - 9.5rem) * 4 / 3));
   margin: 0 auto;
   padding: 1.25rem 1.5rem 3rem;
 }
@@ -29,16 +29,16 @@ main {
 .desk {
   display: grid;
   grid-template:
-    "title    easel" auto
-    "controls easel" 1fr / 20rem minmax(0, 1fr);
+    "title    showcase" auto
+    "controls showcase" 1fr / 20rem minmax(0, 1fr);
   gap: 1rem 2rem;
 }
 
 .desk > header { grid-area: title; display: grid; gap: 0.5rem; line-height: 1.35 }
 h1 svg { display: block; width: 100%; max-width: 20rem }
 /* The poster stays in view while the lower controls are used. */
-.easel { grid-area: easel; align-self: start; position: sticky; top: 1.25rem }
-.controls { grid-area: controls; display: grid; gap: 1rem; align-content: start }
+.showcase { grid-area: showcase; display: grid; grid-template-columns: minmax(0, 1fr); gap: 0.9rem; align-self: start; position: sticky; top: 1.25rem }
+.controls { grid-area: controls; display: grid; gap: 0.75rem; align-content: start }
 .controls fieldset { margin: 0; padding: 0; border: 0 }
 .controls legend { margin-bottom: 0.4rem; padding: 0 }
 .controls :is(label, legend) { font-size: 1rem; font-weight: 700 }
@@ -66,9 +66,9 @@ h1 svg { display: block; width: 100%; max-width: 20rem }
 .choices label:has(:checked) { background: var(--primary); color: var(--primary-foreground) }
 .choices label:has(:focus-visible) { outline: 2px solid var(--foreground); outline-offset: 2px }
 
-.keepsakes { display: grid; grid-template-columns: auto auto; gap: 0.5rem }
+.keepsakes { display: flex; flex-wrap: wrap; align-items: start; gap: 0.5rem }
 .keepsakes button { min-height: 2.6rem }
-.keepsakes :is(.share, .hint) { grid-column: 1 / -1 }
+.keepsakes .hint { flex: 1 1 22rem }
 
 section { margin-top: 2.5rem }
 section > .hint { margin: 0.2rem 0 0.9rem }
@@ -89,6 +89,9 @@ section > .hint { margin: 0.2rem 0 0.9rem }
 @media (max-width: 56rem) {
   main { padding: 1rem 0.75rem 2rem }
   h1 svg { max-width: 14rem }
-  .desk { grid-template: "title" "easel" "controls" / minmax(0, 1fr) }
-  .easel { position: static }
+  .desk { grid-template: "title" "easel" "controls" "keepsakes" / minmax(0, 1fr) }
+  .showcase { display: contents }
+  .easel { grid-area: easel }
+  .keepsakes { grid-area: keepsakes; display: grid; grid-template-columns: auto auto }
+  .keepsakes :is(.share, .hint) { grid-column: 1 / -1 }
 }

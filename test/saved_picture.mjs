@@ -24,7 +24,7 @@ async function photograph(page, width, height) {
   await page.send("Emulation.setDeviceMetricsOverride", metrics);
   await page(async () => {
     document.documentElement.style.cssText = "overflow: hidden; scrollbar-gutter: auto";
-    document.querySelector(".easel").style.zIndex = 9;
+    document.querySelector(".showcase").style.zIndex = 9;
     document.querySelector(".poster").style.cssText =
       "position: fixed; inset: 0; z-index: 9; max-width: none; border-radius: 0";
     await new Promise(requestAnimationFrame);

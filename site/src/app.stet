@@ -21,13 +21,15 @@ view Page() {
           "at an angle, and stay the night at someone’s house."
         </p>
       </header>
-      <Easel/>
+      <div class="showcase">
+        <Easel/>
+        <Keepsakes/>
+      </div>
       <div class="controls">
         <WordsField/>
         <PaperPicker/>
         <DirectionPicker/>
         <BreadthPicker/>
-        <Keepsakes/>
       </div>
     </div>
     if not studio.message.rows.is_empty() {

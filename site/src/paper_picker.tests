@@ -44,11 +44,14 @@ test "the typefaces and the diary follow the breaks that he chose for the paper"
   expect on_tall != on_wide and on_tall == ["{written(tab, ".nights")} nights"]
 }
 
-test "the poster, its playback and six rows all show at 1280 by 800, and a phone doesn't scroll sideways" {
+test "the poster, its controls and six rows all show at 1280 by 800, and a phone doesn't scroll sideways" {
   paper = each(Paper.all)
   tab = open_page(address: "/?words=A%0AB%0AC%0AD%0AE%0AF&paper={paper.name}")
-  for part in [".poster", ".playback", "#words"] {
-    box = tab.bounding_box(css(part))
+  tab.resize(1280, 800)
+  parts = tab.bounding_boxes(css(".poster, .playback, .pace, #words"))
+    + [tab.bounding_box("Save the poster"), tab.bounding_box("Save a picture")]
+  expect parts.size == 6
+  for box in parts {
     expect 0.0 <= box.x
       and box.x + box.width <= 1280.0
       and 0.0 <= box.y
@@ -64,6 +67,9 @@ test "the poster, its playback and six rows all show at 1280 by 800, and a phone
     expect (box.width / box.height - F64(paper.width) / F64(paper.height)).abs() < 0.005
     expect not tab.overflows_horizontally(css("html"))
   }
+
+  // The pace doesn't squeeze a phone's slider.
+  expect tab.bounding_box("How far he has got").width > 100.0
 }
 
 test "as the page draws them, he and his night sky are on the paper and clear of the writing" {
