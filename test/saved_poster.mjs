@@ -4,7 +4,7 @@
 // posters to the brief's rules with a player of its own, so this ties that to a real browser, and
 // to the page.
 import assert from "node:assert/strict";
-import { existsSync } from "node:fs";
+import { existsSync, readFileSync } from "node:fs";
 import { join } from "node:path";
 import { pathToFileURL } from "node:url";
 import { until, withSite } from "./site.mjs";
@@ -87,9 +87,15 @@ async function compare(browser, address, folder, query) {
     assert(finished.some((mark) => mark.look.startsWith(layer)), `the page shows no ${layer}`);
   }
 
+  // A saved line appears a millisecond after the page's, and other key times are rounded. So a moment
+  // that falls just as a leg starts or ends is tried two milliseconds later.
+  const cues = readFileSync(file, "utf8").matchAll(/begin\+(\d+)ms" dur="(\d+)ms"/g);
+  const edges = new Set([...cues].flatMap(([, from, length]) => [+from, +from + +length]));
+
   for (const round of [0, 1, 2]) {
     const start = round * (end + pause);
-    for (let time = 7 + 300 * round; time < end; time += 911) {
+    for (let step = 7 + 300 * round; step < end; step += 911) {
+      const time = edges.has(step) ? step + 2 : step;
       const [saved, shown] = [await filmAt(film, start + time), await pageAt(page, time)];
       expectAlike(saved, shown, `${time} ms into round ${round}`);
     }
