@@ -1,6 +1,7 @@
 #!/usr/bin/env node
 // Saves pictures from the built page. Each has to look like the page's own poster after Finish,
-// down to its grain. A browser that can't make one has to say so, and save nothing.
+// down to its grain, with cottages of 7 pixels at least. A browser that can't make one has to say
+// so, and save nothing.
 import assert from "node:assert/strict";
 import { existsSync, readdirSync, readFileSync } from "node:fs";
 import { join } from "node:path";
@@ -64,6 +65,20 @@ const pictures = [
   [{ words: "########\n".repeat(6), paper: "square", ...crowded }, "courtier.png", 1800, 1800],
 ];
 
+// The longest rows and the most rows make the smallest cottages, which are smallest on square paper.
+const longestRows = "WWWWWWWWWWWWWWWW WWW\n".repeat(2) + "W";
+const mostRows = "A B C D E F G H I J K\n".repeat(4) + "A\nB";
+for (const words of [longestRows, mostRows]) {
+  const name = `courtier-${words.toLowerCase().replace(/\s/g, "-")}.png`;
+  pictures.push([{ words, paper: "square", ...crowded }, name, 1800, 1800]);
+}
+
+// This runs in a tab. It gives the width and the height of each cottage, in pixels.
+function cottageSizes() {
+  const boxes = [...document.querySelectorAll(".poster .house")].map((it) => it.getBoundingClientRect());
+  return boxes.flatMap((it) => [it.width, it.height]);
+}
+
 // This runs in a tab, and breaks its canvases in one way.
 function breakCanvases(fault) {
   const [canvas, pen] = [HTMLCanvasElement.prototype, CanvasRenderingContext2D.prototype];
@@ -97,6 +112,8 @@ await withSite(async (browser, address, folder) => {
     const { sizes, worst } = await page(compare, readFileSync(file, "base64"), shown);
     assert.deepEqual(sizes, [[width, height], [width, height]]);
     assert(worst < 6, `part of ${file} differs from the page by ${worst}`);
+    const cottages = await page(cottageSizes);
+    assert(cottages.length > 0 && Math.min(...cottages) >= 7, `${file} has too small a cottage`);
     await page.send("Page.close");
   }
 

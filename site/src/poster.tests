@@ -319,6 +319,33 @@ test "the cottages can be seen on the most crowded posters too" {
   for walked in extreme_trips() { expect_countable_cottages(walked) }
 }
 
+// The least width or height of any cottage in a saved picture, which has two pixels to a unit. It
+// leaves out their outlines.
+fn least_cottage_pixels(typed: Str, taboo: Taboo, paper: Paper) -> F64 {
+  walked = Trip(lines_of(typed, paper: paper), taboo)
+  houses = houses_in(play(walked, paper: paper).still()).map(it => bounds_of(it))
+  expect houses.size == walked.journey.nights()
+  houses.map(it => 2.0 * min(it.width(), it.height())).min() else F64.infinity()
+}
+
+test "on every paper, the longest rows and the most rows have cottages of 7 pixels" {
+  (paper, direction) = (each(Paper.all), each(Direction.all))
+  (typed, rows) = each(
+    ("WWWWWWWWWWWWWWWW WWW\n".repeat(2) + "W", 3),
+    ("A B C D E F G H I J K\n".repeat(4) + "A\nB", 10),
+  )
+  expect lines_of(typed, paper: paper).size == rows
+  expect least_cottage_pixels(typed, Taboo { direction, breadth: :insufferable }, paper) >= 7.0
+}
+
+test "on every paper, any message has cottages of 7 pixels" (
+  seed: Int,
+  taboo: Taboo,
+  paper: Paper,
+) {
+  expect least_cottage_pixels(random_text(seed), taboo, paper) >= 7.0
+}
+
 // How much of these lines' length isn't under a cottage, from 0 to 1, measured along their middles.
 fn share_on_show(lines: [Mark], cottage_parts: [List<Spot>]) -> F64 {
   var shown = 0.0, whole = 0.0
