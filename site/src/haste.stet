@@ -2,10 +2,22 @@
 import ./pace { Pace }
 import ./timetable { Span, TimedLeg, done_by, is_in_order, shortest_night }
 
+// It's the same leg, and neither its walk nor its night takes longer, or less than half as long.
+pub spec fn is_hurried(stately: TimedLeg, brisk: TimedLeg) -> Bool {
+  (walk, night) = (brisk.walk.until - brisk.walk.from, brisk.night.until - brisk.night.from)
+  brisk.leg == stately.leg
+    and walk <= stately.walk.until - stately.walk.from <= 2 * walk
+    and night <= stately.night.until - stately.night.from <= 2 * night
+}
+
 pub fn hurry(stately: [TimedLeg]) -> List<TimedLeg> {
   proved require is_in_order(stately)
   claim result.map(it => it.leg) == stately.map(it => it.leg)
   claim is_in_order(result)
+  claim every i, it in result { is_hurried(stately[i], it) }
+
+  // He's never behind.
+  claim every i, it in result { it.walk.from <= stately[i].walk.from }
 
   var allowances = Map<Int, Allowance>()
   for letter in Set.of(stately.map(it => it.leg.stroke.letter)) {
@@ -15,7 +27,11 @@ pub fn hurry(stately: [TimedLeg]) -> List<TimedLeg> {
   }
 
   var timed = List<TimedLeg>(), now = half_of((stately.first() else return []).walk.from)
-  for it in stately {
+  for at, it in stately {
+    invariant is_in_order(timed) and 0 < now
+    invariant if timed.last() is some(last) { last.night.until == now }
+    invariant if at < stately.size { now <= stately[at].walk.from }
+
     allowance = allowances.get(it.leg.stroke.letter) else Allowance {}
     arrival = now + allowance.time_to_walk(it.walk)
     morning = arrival + allowance.time_to_sleep(it.night)

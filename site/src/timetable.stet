@@ -12,6 +12,7 @@ pub fn Span.length(self) -> Int { @until - @from }
 // The time that's as far through the other span as this time is through this one.
 pub fn Span.carry(self, time: Int, other: Span) -> Int {
   require @has(time)
+  claim if other.from < other.until { other.has(result) }
 
   other.from + (time - @from) * other.length() / @length()
 }

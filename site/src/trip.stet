@@ -30,6 +30,20 @@ pub fn Trip.new(lines: [Text], taboo: Taboo, pace: Pace = :stately) -> Trip {
   Trip { layout, journey: planned, pace, timetable: timed }
 }
 
+// The pace changes only the timing, and no walk or night takes longer at Brisk.
+pub proof fn haste_changes_only_timing(lines: [Text], taboo: Taboo) {
+  claim if Trip.new(lines, taboo, pace: :stately) returns stately {
+    if Trip.new(lines, taboo, pace: :brisk) returns brisk {
+      brisk.layout == stately.layout
+        and brisk.journey == stately.journey
+        and every i, it in brisk.timetable {
+          haste.is_hurried(stately.timetable[i], it)
+            and it.walk.from <= stately.timetable[i].walk.from
+        }
+    }
+  }
+}
+
 // The legs of one letter, including those on the way to it.
 pub fn Trip.legs_of(self, letter: Size) -> List<TimedLeg> {
   @timetable.filter(it => it.leg.stroke.letter == letter)
@@ -63,8 +77,21 @@ pub fn Trip.end(self) -> Int {
 // When the same journey at another pace has got as far as this one has now.
 pub fn Trip.matching_moment(self, now: Int, other: Trip) -> Int {
   require now >= 0 and other.journey == @journey
+  claim (result >= other.end()) == (now >= @end())
+  claim every i, it in @timetable {
+    (if it.walk.has(now) { other.timetable[i].walk.has(result) })
+      and if it.night.has(now) { other.timetable[i].night.has(result) }
+  }
 
-  if now >= @end() { return other.end() }
+  // No cottage comes or goes.
+  claim every i, it in @timetable {
+    if it.leg.ends_at_house {
+      (it.night.from <= now) == (other.timetable[i].night.from <= result)
+    }
+  }
+
+  end = other.end()
+  if now >= @end() { return end }
   if @timetable.find_where(it => now < it.night.until) is some(at) {
     (ours, theirs) = (@timetable[at], other.timetable[at])
     if ours.night.has(now) { return ours.night.carry(now, theirs.night) }
@@ -78,7 +105,7 @@ pub fn Trip.matching_moment(self, now: Int, other: Trip) -> Int {
   }
 
   // If the other has no wait at its end, he's left just short of stopping, so as not to finish.
-  min(@last_wait().carry(now, other.last_wait()), other.end() - 1)
+  min(@last_wait().carry(now, other.last_wait()), end - 1)
 }
 
 // He has stopped, but the last letter's caption hasn't had its time. This may be empty.
