@@ -96,17 +96,15 @@ pub fn Trip.matching_moment(self, now: Int, other: Trip) -> Int {
     (ours, theirs) = (@timetable[at], other.timetable[at])
     if ours.night.has(now) { return ours.night.carry(now, theirs.night) }
     if ours.walk.has(now) { return ours.walk.carry(now, theirs.walk) }
-
-    // He hasn't set out yet.
-    return Span { from: 0, until: ours.walk.from }.carry(now, Span {
-      from: 0,
-      until: theirs.walk.from,
-    })
+    return @first_wait().carry(now, other.first_wait())
   }
 
   // If the other has no wait at its end, he's left just short of stopping, so as not to finish.
   min(@last_wait().carry(now, other.last_wait()), end - 1)
 }
+
+// He hasn't set out yet.
+fn Trip.first_wait(self) -> Span { Span { from: 0, until: @timetable[0].walk.from } }
 
 // He has stopped, but the last letter's caption hasn't had its time. This may be empty.
 fn Trip.last_wait(self) -> Span {
