@@ -1,0 +1,76 @@
+// These measure what tells one character from another, on the wax that the cottages leave in view.
+// They go by the middle of the wax, which is 100 wide, and know nothing of the alphabet's corners.
+import ./detour { Leg }
+import ./geometry { Point }
+import ./lodgings
+import ./player { Player, Spot, encloses }
+import ./samples { lines_of }
+import ./svg_file
+import ./taboo { Breadth, Taboo }
+import ./trip { Trip }
+
+// A short length of wax. Its place is measured from the middle of its character.
+type Dab { x: Int, y: Int, is_shown: Bool }
+
+const dab_length = 10
+
+fn spot_at(point: Point) -> Spot { Spot { x: F64(point.x), y: F64(point.y) } }
+
+// The least and the greatest.
+fn range_of(values: [Int]) -> (Int, Int) {
+  (some(low), some(high)) = (values.min(), values.max()) else panic("there's nothing to measure")
+  (low, high)
+}
+
+fn dabs_along(legs: [Leg], cottage_parts: [List<Spot>]) -> List<Dab> {
+  corners = legs.flat_map(it => [it.stroke.from, it.stroke.to])
+  (left, right) = range_of(corners.map(it => it.x))
+  (top, bottom) = range_of(corners.map(it => it.y))
+  middle = Point { x: (left + right) / 2, y: (top + bottom) / 2 }
+  var dabs = List<Dab>()
+  for leg in legs {
+    length = leg.from.distance_to(leg.to)
+
+    // No cottage is as much as 400 across.
+    near = cottage_parts.filter(it => it[0].distance_to(spot_at(leg.from)) < F64(length + 400))
+    for step in 0..length by dab_length {
+      point = leg.from.toward(leg.to, step, length)
+      is_shown = not near.any(it => encloses(it, spot_at(point)))
+      dabs.push(Dab { x: point.x - middle.x, y: point.y - middle.y, is_shown })
+    }
+  }
+
+  dabs
+}
+
+// How much of this wax is in view in some part of its character.
+fn length_shown(wax: [Dab], is_in_part: fn(Dab) -> Bool) -> Int {
+  dab_length * wax.count(it => it.is_shown and is_in_part(it))
+}
+
+// An L has nothing to the left of its stem. The stem takes in all of its zigzag.
+fn expect_a_one(wax: [Dab]) {
+  (left, right) = range_of(wax.filter(it => 0 < it.y < 200).map(it => it.x))
+  flag = length_shown(wax, it => it.y < -100 and it.x < left - 150)
+  heel = length_shown(wax, it => it.y > 300 and it.x < left - 80)
+  toe = length_shown(wax, it => it.y > 300 and it.x > right + 80)
+  expect flag >= 150 and heel >= 50 and toe >= 50
+}
+
+fn expect_to_read_rightly(typed: Str, taboo: Taboo) {
+  walked = Trip(lines_of(typed), taboo)
+  cottages = svg_file.write("", lodgings.cottages(walked.timetable), :wide, walked.end())
+  parts = Player(cottages).still().filter(it => it.class == "house").map(it => it.corners())
+  for index, character in walked.layout.letters {
+    legs = walked.journey.legs.filter(it => it.stroke.letter == index and it.stroke.is_drawn)
+    match character {
+      '1' => expect_a_one(dabs_along(legs, parts))
+      else => continue
+    }
+  }
+}
+
+test "under a wide taboo, a 1 shows its flag, and its foot on both sides of its stem" {
+  breadth = each(Breadth.devout, :insufferable)
+  expect_to_read_rightly(each("ROOM 113", "FLAT 1L"), Taboo { breadth })
+}
