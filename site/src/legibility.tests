@@ -3,8 +3,9 @@
 import ./detour { Leg }
 import ./geometry { Point }
 import ./lodgings
+import ./message
 import ./player { Player, Spot, encloses }
-import ./samples { lines_of }
+import ./samples { all_taboos, lines_of, random_text, walkable_characters }
 import ./svg_file
 import ./taboo { Breadth, Taboo }
 import ./trip { Trip }
@@ -73,4 +74,36 @@ fn expect_to_read_rightly(typed: Str, taboo: Taboo) {
 test "under a wide taboo, a 1 shows its flag, and its foot on both sides of its stem" {
   breadth = each(Breadth.devout, :insufferable)
   expect_to_read_rightly(each("ROOM 113", "FLAT 1L"), Taboo { breadth })
+}
+
+// The characters that a detour could most easily turn into others.
+const measured = ["1"]
+
+// A character's tilt depends on its place, and decides where its elbows are.
+test "under every taboo, a measured character reads rightly at every place in a message" {
+  set_time_limit(120s)
+  expect_to_read_rightly(each(measured).repeat(message.most_letters), each(all_taboos()))
+}
+
+// A neighbor has cottages of its own, and so does the road between them.
+test "under every taboo, a measured character reads rightly before and after any other character" {
+  set_time_limit(120s)
+  (character, taboo) = (each(measured), each(all_taboos()))
+  for others in walkable_characters().chunks(20) {
+    expect_to_read_rightly(character + others.join(character) + character, taboo)
+  }
+}
+
+test "the measured characters read rightly in any message" (seed: Int, taboo: Taboo) {
+  // They're mixed in thickly, so that they often start or end a row.
+  var typed = ""
+  for at, character in random_text(seed).chars.list() {
+    if at % 4 == 0 {
+      typed += measured[(at / 4 + seed.floor_mod(60)) % measured.size]
+    }
+
+    typed.push_char(character)
+  }
+
+  expect_to_read_rightly(typed, taboo)
 }
