@@ -20,6 +20,9 @@ pub fn glyph_of(character: Char) -> read Glyph {
 // letters, where a broad zigzag would make an E of the I, or an M of the H.
 pub fn is_slender(character: Char, run: Size) -> Bool { character is 'H' | 'I' | 'T' and run == 1 }
 
+// Whether this character is known by small parts, such as a flag, which one cottage could hide.
+pub fn is_delicate(character: Char) -> Bool { character == '1' }
+
 fn read_glyphs(text: Str) -> Map<Char, Glyph> {
   var found = Map<Char, Glyph>()
   for line in text.lines() {

@@ -2,6 +2,9 @@
 // capital's height. The crayon is lifted at each bar. Where a stem meets a crossbar it has a corner,
 // so that a detour comes back there and the letter holds together. B and D overhang their stems,
 // since with an elbow they would otherwise pass for 8 and O.
+//
+// A straight line with corners along it gets several small elbows in place of a big one. The stem
+// of a 1 is also right of its middle, so that it bends away from the flag.
 
 A 0,10 3,0 6,10 | 6.2,7 0,7
 B 1.6,0 1.6,5 1.6,10 | 0,10 5.5,10 7.4,7.5 5,5 1.6,5 | 5,5 6.9,2.3 5,0 0,0
@@ -31,7 +34,7 @@ Y 0,0 3.3,5 6.6,0 | 3.3,5 3.3,10
 Z 0,0 6,0 0,10 6,10
 
 0 3.5,0 1.5,0 0,2 0,8 1.5,10 3.5,10 5,8 5,2 3.5,0
-1 0,2.5 2.5,0 2.5,10 | 0,10 5,10
+1 0,3.2 4,0 4,2.5 4,5 4,7.5 4,10 | 0.3,10 4,10 7.7,10
 2 0,2 1.7,0 4,0 5.6,2.8 0,10 5.8,10
 3 0,0 5.3,0 2,4.3 5.6,6 4.6,9.5 1.8,10 0,8.7
 4 4.8,0 0,7 6.8,7 | 4.8,0 4.8,7 4.8,10

@@ -9,7 +9,8 @@ pub table Side | sign: Int {
 
 // One straight move. Where it isn't drawn, he carries the crayon. `letter` is the position in the
 // message of the letter that he's drawing, or is on his way to. He keeps closer to a slender
-// stroke, since its letter would otherwise look like another.
+// stroke, since its letter would otherwise look like another. The cottages keep off the ends of a
+// delicate one, for the same reason.
 pub data Stroke {
   from: Point,
   to: Point,
@@ -17,6 +18,7 @@ pub data Stroke {
   letter: Size = 0,
   side: Side = :right,
   is_slender: Bool = false,
+  is_delicate: Bool = false,
 }
 
 // How far a point is to the right of the stroke's line, multiplied by the stroke's length.
@@ -96,16 +98,18 @@ pub fn Course.go_to(
   letter: Size,
   middle: Point,
   is_slender: Bool = false,
+  is_delicate: Bool = false,
 ) {
   claim @end == to
   claim @strokes.size == old @strokes.size + if to == old @end { 0 } else { 1 }
   claim @strokes[..old @strokes.size] == old @strokes
   claim every added in @strokes[old @strokes.size..] {
-    added == Stroke { from: old @end, to, is_drawn, letter, side: added.side, is_slender }
+    added
+      == Stroke { from: old @end, to, is_drawn, letter, side: added.side, is_slender, is_delicate }
   }
 
   if to == @end { return }
-  stroke = Stroke { from: @end, to, is_drawn, letter, is_slender }
+  stroke = Stroke { from: @end, to, is_drawn, letter, is_slender, is_delicate }
   @strokes.push(Stroke {
     ..stroke,
     side: if stroke.offset_of(middle) > 0 { :left } else { :right },

@@ -138,7 +138,7 @@ test "a link keeps the rows and the paper, and an unknown paper is wide" {
   friend = open_page(address: "/?{query.replace("square", word)}")
   friend.click("Finish")
   expect friend.value("Your words") == "GONE TO LUNCH.\nBACK AT 1:30"
-  expect rows_on(friend) == [12, 10] and written(friend, ".nights") == "36"
+  expect rows_on(friend) == [12, 10] and written(friend, ".nights") == "37"
   expect friend.is_checked(paper)
   expect friend.attribute(css(".poster"), "viewBox") == "0 0 {width} 900"
 
@@ -179,11 +179,13 @@ test "a reload keeps a pace that was only just chosen" {
 }
 
 test "a link from before there was a choice of paper keeps its rows and nights" {
+  // A link with a 1 in it has a night more than it had then, since the 1 has been redrawn.
+  (hour, nights) = each((2, "43"), (1, "43"))
   tab = open_page(
-    address: "/?words=GONE%20TO%20LUNCH.%20BACK%20AT%201%3A30&unlucky=west&width=customary"
+    address: "/?words=GONE%20TO%20LUNCH.%20BACK%20AT%20{hour}%3A30&unlucky=west&width=customary"
   )
   tab.click("Finish")
-  expect tab.is_checked("Wide") and rows_on(tab) == [6, 10, 6] and written(tab, ".nights") == "42"
+  expect tab.is_checked("Wide") and rows_on(tab) == [6, 10, 6] and written(tab, ".nights") == nights
 }
 
 test "a linked L starts from its unluckier end on the poster, in its typeface and in the diary" {

@@ -22,7 +22,7 @@ pub fn cottages(timetable: [TimedLeg]) -> List<Shape> {
 
   arrivals = timetable.filter(it => it.leg.ends_at_house)
   letter_count = Set.of(timetable.map(it => it.leg.stroke.letter)).size
-  marks = plots.small_marks(timetable.map(it => it.leg))
+  marks = plots.landmarks(timetable.map(it => it.leg))
   sites = plots.survey(arrivals.map(it => it.leg.to), marks, letter_count)
   houses = List.filled_by(arrivals.size, i => house_on(sites[i], arrivals[i].night.from, i))
   prove every now in 0..scene.forever {

@@ -25,12 +25,12 @@ test "the same rows give the same journey on every paper, whoever broke them" {
   }
 }
 
-test "two typed rows take 30 nights on every paper, or 36 under west" {
+test "two typed rows take 33 nights on every paper, or 37 under west" {
   tab = open_page(address: "/?words=Gone+to+lunch.%0ABack+at+1:30&paper={each(Paper.all).name}")
   tab.click("Finish")
-  expect rows_on(tab) == [12, 10] and written(tab, ".nights") == "30"
-  tab.click("Sans West 36 nights")
-  expect written(tab, ".nights") == "36"
+  expect rows_on(tab) == [12, 10] and written(tab, ".nights") == "33"
+  tab.click("Sans West 37 nights")
+  expect written(tab, ".nights") == "37"
 }
 
 test "the typefaces and the diary follow the breaks that he chose for the paper" {

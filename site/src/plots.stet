@@ -1,6 +1,7 @@
 // Finds room for the cottages. Someone may count them against the total of nights, so where the
 // elbows are crowded, the cottages shrink and step aside until none is hidden behind another. They
-// make way for punctuation too, which is small enough to vanish under one.
+// make way for punctuation too, which is small enough to vanish under one, and for the parts that
+// tell a delicate character from another.
 import ./detour { Leg }
 import ./geometry { Point }
 
@@ -51,8 +52,14 @@ pub fn survey(elbows: [Point], marks: [Point], letter_count: Size) -> List<Plot>
   })
 }
 
+// The places in the wax that the cottages make way for.
+pub fn landmarks(legs: [Leg]) -> List<Point> {
+  delicate = legs.map(it => it.stroke).filter(it => it.is_drawn and it.is_delicate)
+  small_marks(legs) + Set.of(delicate.flat_map(it => [it.from, it.to])).keys()
+}
+
 // The middle of each small mark that he makes between putting the crayon down and lifting it.
-pub fn small_marks(legs: [Leg]) -> List<Point> {
+fn small_marks(legs: [Leg]) -> List<Point> {
   var marks = List<Point>(), run = List<Point>()
   for at, leg in legs {
     if not leg.stroke.is_drawn { continue }

@@ -28,7 +28,7 @@ test "dots, quotes and hyphens are small marks, and no part of an E is" {
 fn expect_room_for_all(lines: [Text], taboo: Taboo) {
   walked = Trip(lines, taboo)
   elbows = walked.journey.houses()
-  plots = survey(elbows, small_marks(walked.journey.legs), walked.layout.letters.size)
+  plots = survey(elbows, landmarks(walked.journey.legs), walked.layout.letters.size)
   expect plots.size == elbows.size
   for i, plot in plots {
     expect plot.middle.distance_to(elbows[i]) < plot.width / 2

@@ -66,10 +66,18 @@ fn course_through(placed: [Placed], taboo: Taboo) -> Course {
       return_carriage(edit course, placed[index - 1], letter, index)
     }
 
+    is_delicate = alphabet.is_delicate(letter.character)
     for at, run in glyph_of(letter.character).runs {
       is_slender = alphabet.is_slender(letter.character, at)
       for step, corner in trouble.unluckier_way(taboo, run.map(it => letter.by_hand(it, index))) {
-        course.go_to(corner, step > 0, index, letter.middle(), is_slender: is_slender)
+        course.go_to(
+          corner,
+          step > 0,
+          index,
+          letter.middle(),
+          is_slender: is_slender,
+          is_delicate: is_delicate,
+        )
       }
     }
   }

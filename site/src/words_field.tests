@@ -10,23 +10,23 @@ test "Enter starts a row, and the poster, the typefaces and the diary all follow
   tab.press("enter")
   tab.paste("Your words", "Back at 1:30")
   tab.click("Finish")
-  expect rows_on(tab) == [12, 10] and written(tab, ".nights") == "30"
-  expect tab.is_visible("Sans West 36 nights")
+  expect rows_on(tab) == [12, 10] and written(tab, ".nights") == "33"
+  expect tab.is_visible("Sans West 37 nights")
   expect tab.name_of(css(".poster")).starts_with("“GONE TO LUNCH. BACK AT 1:30”")
 
   tab.click("west")
-  expect rows_on(tab) == [12, 10] and written(tab, ".nights") == "36"
+  expect rows_on(tab) == [12, 10] and written(tab, ".nights") == "37"
   told = tab.texts(css(".diary .account")).sum(entry => {
     (reading.number_after(" took ", entry) else 1)
       - 1
       + (reading.number_after("He also spent ", entry) else 0)
   })
 
-  expect told == 36
+  expect told == 37
 
   tab.type("Your words", "Gone to lunch. Back at 1:30")
   tab.click("Finish")
-  expect rows_on(tab) == [6, 10, 6] and written(tab, ".nights") == "42"
+  expect rows_on(tab) == [6, 10, 6] and written(tab, ".nights") == "43"
 }
 
 test "typing the rows that he would choose gives the same journey, whatever is between them" {
