@@ -58,6 +58,17 @@ fn expect_a_one(wax: [Dab]) {
   expect flag >= 150 and heel >= 50 and toe >= 50
 }
 
+// A 3 reaches to the left at its top, where a J has only a narrow stem. Its hook turns up.
+fn expect_a_jay(wax: [Dab]) {
+  (left, right) = range_of(wax.filter(it => it.y < -100).map(it => it.x))
+  expect right - left <= 250
+
+  top = length_shown(wax, it => it.y < -350)
+  hook = length_shown(wax, it => it.x < left - 250)
+  tip = length_shown(wax, it => it.x < left - 250 and it.y < 350)
+  expect top >= 50 and hook >= 200 and tip >= 50
+}
+
 fn expect_to_read_rightly(typed: Str, taboo: Taboo) {
   walked = Trip(lines_of(typed), taboo)
   cottages = svg_file.write("", lodgings.cottages(walked.timetable), :wide, walked.end())
@@ -66,6 +77,7 @@ fn expect_to_read_rightly(typed: Str, taboo: Taboo) {
     legs = walked.journey.legs.filter(it => it.stroke.letter == index and it.stroke.is_drawn)
     match character {
       '1' => expect_a_one(dabs_along(legs, parts))
+      'J' => expect_a_jay(dabs_along(legs, parts))
       else => continue
     }
   }
@@ -74,6 +86,14 @@ fn expect_to_read_rightly(typed: Str, taboo: Taboo) {
 test "under a wide taboo, a 1 shows its flag, and its foot on both sides of its stem" {
   breadth = each(Breadth.devout, :insufferable)
   expect_to_read_rightly(each("ROOM 113", "FLAT 1L"), Taboo { breadth })
+}
+
+test "the J of a gate or a seat isn't a 3" {
+  expect_to_read_rightly("GATE J7", Taboo { breadth: :prudent })
+  expect_to_read_rightly("SEAT J3", Taboo {
+    direction: each(:south, :north),
+    breadth: each(Breadth.all),
+  })
 }
 
 // The characters that a detour could most easily turn into others.
