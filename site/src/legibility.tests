@@ -97,7 +97,7 @@ test "the J of a gate or a seat isn't a 3" {
 }
 
 // The characters that a detour could most easily turn into others.
-const measured = ["1"]
+const measured = ["1", "J"]
 
 // A character's tilt depends on its place, and decides where its elbows are.
 test "under every taboo, a measured character reads rightly at every place in a message" {
