@@ -4,7 +4,8 @@
 // since with an elbow they would otherwise pass for 8 and O.
 //
 // A straight line with corners along it gets several small elbows in place of a big one. The stem
-// of a 1 is also right of its middle, so that it bends away from the flag.
+// of a 1 is also right of its middle, so that it bends away from the flag. A J has no top bar,
+// which would make a 3 of it.
 
 A 0,10 3,0 6,10 | 6.2,7 0,7
 B 1.6,0 1.6,5 1.6,10 | 0,10 5.5,10 7.4,7.5 5,5 1.6,5 | 5,5 6.9,2.3 5,0 0,0
@@ -15,7 +16,7 @@ F 5.5,0 0,0 0,5 0,10 | 0,5 4.5,5
 G 6,1.5 4.5,0 2,0 0,2.5 0,7.5 2,10 6,10 6.3,6 3.2,6
 H 0,0 0,5 0,10 | 0,5 6,5 | 6,0 6,5 6,10
 I 5.6,0 0,0 | 2.8,0 2.8,10 | 0,10 5.6,10
-J 1.5,0 5,0 5,8 3,10 1.5,10 0,8
+J 5.6,0 5.6,2.7 5.6,5.3 5.6,8 4,10 1.5,10 0,7
 K 0,0 0,5 0,10 | 5.5,0 0,5 5.8,10
 L 0,0 0,10 5.5,10
 M 0,10 0,0 4,5.5 8,0 8,10

@@ -34,11 +34,11 @@ test "he slows for an easy letter, unless it's the first" {
   expect stays.map(it => it / 100) == [18, 21, 21, 21]
 }
 
-// At Stately the J takes 1,183 ms on foot, and has one night of 1,200.
+// At Stately the apostrophe takes 1,001 ms on foot, and has one night of 1,200.
 test "a night is more than half as long if a stately walk would still hurry the caption" {
-  walked = Trip(["VJ"], Taboo { direction: :north, breadth: :lax }, pace: :brisk)
+  walked = Trip(["V'"], Taboo { direction: :north }, pace: :brisk)
   nights = walked.legs_of(1).filter(it => it.leg.ends_at_house).map(it => it.night.length())
-  expect nights == [2100 - 1183] and stays_in(walked)[1] == 2100
+  expect nights == [2100 - 1001] and stays_in(walked)[1] == 2100
 }
 
 // This goes by the rules in README.md, one caption at a time.
