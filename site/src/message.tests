@@ -14,6 +14,14 @@ test "a struck-out sign or a raised digit isn't walked as the plain one" {
   expect Message("10²") == Message { rows: [["10"]], unknown: ["²"] }
 }
 
+test "a raised or lowered letter is left out and named, even where it would do no harm" {
+  expect Message("2º PISO") == Message { rows: [["2", "PISO"]], unknown: ["º"] }
+  expect Message("20ºC") == Message { rows: [["20C"]], unknown: ["º"] }
+  expect Message("2ⁿ") == Message { rows: [["2"]], unknown: ["ⁿ"] }
+  expect Message("1ˢᵗ") == Message { rows: [["1"]], unknown: ["ˢ", "ᵗ"] }
+  expect Message("ª") == Message { unknown: ["ª"] }
+}
+
 test "a message is cut after 48 letters, not counting its spaces" {
   full = "ABCDEFGH ".repeat(6)
   expect not Message(full).is_cut_short

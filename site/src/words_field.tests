@@ -58,6 +58,27 @@ test "a seventh row is left off the poster and the link, but a reload keeps it i
   expect tab.texts(css("#words-advice")) == ["He stops after six rows."]
 }
 
+test "2º PISO is walked and linked as 2 PISO, and a reload keeps the º in the field" {
+  tab = open_page(address: "/?words=")
+  tab.paste("Your words", "2º PISO")
+  wait(1s)
+  expect tab.address().starts_with("/?words=2%20PISO&")
+
+  tab.reload()
+  tab.click("Finish")
+  expect tab.value("Your words") == "2º PISO"
+  expect tab.name_of(css(".poster")).starts_with("“2 PISO”") and written(tab, ".nights") == "7"
+  expect tab.texts(css("#words-advice")) == ["He was never taught º, so he leaves that out."]
+}
+
+test "a raised letter alone is named, and leaves nothing to walk" {
+  tab = open_page(address: "/?words=")
+  tab.paste("Your words", "ª")
+  expect tab.is_disabled("Save the poster")
+  expect tab.texts(css("#words-advice"))
+    == ["He was never taught ª, so he leaves that out. Type a few words, and he will set out."]
+}
+
 test "four rows of 16 Ws are cut to three" {
   tab = open_page(address: "/?words=")
   tab.paste("Your words", "{"W".repeat(16)}\n".repeat(4))
