@@ -86,5 +86,21 @@ test "every character in Unicode is either walked as what it is, or named" {
     }
 
     expect walked.parse_digits(10) == unicode.digit_value(character)
+
+    // A letter that's walked has to be one that stands on the line.
+    if unicode.is_letter(character) {
+      expect unicode.category(character) is :uppercase_letter | :lowercase_letter
+        | :titlecase_letter
+    }
   }
+}
+
+// These are all that Unicode 17 decomposes to letters from A to Z as a superscript or a subscript.
+const raised_or_lowered =
+  "ªºʰʲʳʷʸˡˢˣᴬᴮᴰᴱᴳᴴᴵᴶᴷᴸᴹᴺᴼᴾᴿᵀᵁᵂᵃᵇᵈᵉᵍᵏᵐᵒᵖᵗᵘᵛᵢᵣᵤᵥᶜᶠᶻⁱⁿ" + "ₐₑₒₓₕₖₗₘₙₚₛₜ℠™ⱼⱽ\u{a7f1}ꟲꟳꟴ𐞥🅪🅫🅬"
+
+test "every raised or lowered letter is named, with or without a mark on it" {
+  (character, mark) = (each(raised_or_lowered.chars.list()), each("", "\u{301}", "\u{fe0f}"))
+  expect Message("2{character}{mark}C")
+    == Message { rows: [["2C"]], unknown: ["{character}{mark}"] }
 }
