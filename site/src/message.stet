@@ -80,8 +80,7 @@ fn walkable_words(typed_row: Str, edit unknown: List<Text>) -> List<Text> {
 
 // Accents are dropped, and one character may need several capitals, as ß does.
 fn capitals_for(character: Str) -> Text? {
-  // A number such as ² would run into the one beside it, and turn 10² into 102.
-  if character.chars.list().any(it => unicode.category(it) == :other_number) { return none }
+  if character.chars.list().any(is_set_apart) { return none }
 
   var capitals = ""
   for part in unicode.upper(unicode.nfkd(character)).chars {
@@ -91,6 +90,13 @@ fn capitals_for(character: Str) -> Text? {
   }
 
   capitals
+}
+
+// A raised, lowered or circled number, or a raised or lowered letter. Its plain form would run into
+// the number beside it, and turn 10² into 102, or 2º into 2O.
+fn is_set_apart(character: Char) -> Bool {
+  unicode.category(character) is :other_number | :modifier_letter
+    or character is 'ª' | 'º' | '℠' | '™' | '🅪'..='🅬'
 }
 
 // An accent on a letter can go, and so can the frame of a keycap. The stroke through ≠ can't.
