@@ -10,8 +10,9 @@ import ./svg_file
 import ./taboo { Breadth, Taboo }
 import ./trip { Trip }
 
-// A short length of wax. Its place is measured from the middle of its character.
-type Dab { x: Int, y: Int, is_shown: Bool }
+// A short length of wax. Its place is measured from the middle of its character, and `line` counts
+// the times that he had lifted the crayon in that character.
+type Dab { x: Int, y: Int, line: Int, is_shown: Bool }
 
 const dab_length = 10
 
@@ -28,8 +29,9 @@ fn dabs_along(legs: [Leg], cottage_parts: [List<Spot>]) -> List<Dab> {
   (left, right) = range_of(corners.map(it => it.x))
   (top, bottom) = range_of(corners.map(it => it.y))
   middle = Point { x: (left + right) / 2, y: (top + bottom) / 2 }
-  var dabs = List<Dab>()
-  for leg in legs {
+  var dabs = List<Dab>(), line = 0
+  for at, leg in legs {
+    if at > 0 and leg.from != legs[at - 1].to { line += 1 }
     length = leg.from.distance_to(leg.to)
 
     // No cottage is as much as 400 across.
@@ -37,7 +39,7 @@ fn dabs_along(legs: [Leg], cottage_parts: [List<Spot>]) -> List<Dab> {
     for step in 0..length by dab_length {
       point = leg.from.toward(leg.to, step, length)
       is_shown = not near.any(it => encloses(it, spot_at(point)))
-      dabs.push(Dab { x: point.x - middle.x, y: point.y - middle.y, is_shown })
+      dabs.push(Dab { x: point.x - middle.x, y: point.y - middle.y, line, is_shown })
     }
   }
 
@@ -69,6 +71,22 @@ fn expect_a_jay(wax: [Dab]) {
   expect top >= 50 and hook >= 200 and tip >= 50
 }
 
+// An arrow's lines meet at its point. A cross's meet in its middle, and each arm reaches past both
+// the middle and all of the other line's zigzag.
+fn expect_a_plus(wax: [Dab]) {
+  for line in 0..2 {
+    expect wax.any(it => it.line == line and it.x.abs() + it.y.abs() <= dab_length)
+  }
+
+  for (east, south) in [(1, 0), (-1, 0), (0, 1), (0, -1)] {
+    turned =
+      wax.map(it => Dab { ..it, x: it.x * east + it.y * south, y: it.y * east - it.x * south })
+    (_, crossing) = range_of(turned.filter(it => it.y.abs() > 250).map(it => it.x))
+    arm = length_shown(turned, it => it.y.abs() < 150 and it.x > max(250, crossing + 100))
+    expect arm >= 50
+  }
+}
+
 fn expect_to_read_rightly(typed: Str, taboo: Taboo) {
   walked = Trip(lines_of(typed), taboo)
   cottages = svg_file.write("", lodgings.cottages(walked.timetable), :wide, walked.end())
@@ -78,6 +96,7 @@ fn expect_to_read_rightly(typed: Str, taboo: Taboo) {
     match character {
       '1' => expect_a_one(dabs_along(legs, parts))
       'J' => expect_a_jay(dabs_along(legs, parts))
+      '+' => expect_a_plus(dabs_along(legs, parts))
       else => continue
     }
   }
@@ -94,6 +113,10 @@ test "the J of a gate or a seat isn't a 3" {
     direction: each(:south, :north),
     breadth: each(Breadth.all),
   })
+}
+
+test "under the opening taboo, a plus is a cross" {
+  expect_to_read_rightly(each("TOM + ANN", "3+4=7"), Taboo {})
 }
 
 // The characters that a detour could most easily turn into others.
