@@ -119,8 +119,12 @@ test "under the opening taboo, a plus is a cross" {
   expect_to_read_rightly(each("TOM + ANN", "3+4=7"), Taboo {})
 }
 
+test "under every taboo, three rows of 1s, Js and pluses all read rightly" {
+  expect_to_read_rightly("111\nJJJ\n+++", each(all_taboos()))
+}
+
 // The characters that a detour could most easily turn into others.
-const measured = ["1", "J"]
+const measured = ["1", "J", "+"]
 
 // A character's tilt depends on its place, and decides where its elbows are.
 test "under every taboo, a measured character reads rightly at every place in a message" {
