@@ -21,7 +21,7 @@ pub fn glyph_of(character: Char) -> read Glyph {
 pub fn is_slender(character: Char, run: Size) -> Bool { character is 'H' | 'I' | 'T' and run == 1 }
 
 // Whether this character is known by small parts, such as a flag, which one cottage could hide.
-pub fn is_delicate(character: Char) -> Bool { character is '1' | 'J' }
+pub fn is_delicate(character: Char) -> Bool { character is '1' | 'J' | '+' }
 
 fn read_glyphs(text: Str) -> Map<Char, Glyph> {
   var found = Map<Char, Glyph>()

@@ -5,7 +5,7 @@
 //
 // A straight line with corners along it gets several small elbows in place of a big one. The stem
 // of a 1 is also right of its middle, so that it bends away from the flag. A J has no top bar,
-// which would make a 3 of it.
+// which would make a 3 of it. A plus is large, so that its arms reach past each other's elbows.
 
 A 0,10 3,0 6,10 | 6.2,7 0,7
 B 1.6,0 1.6,5 1.6,10 | 0,10 5.5,10 7.4,7.5 5,5 1.6,5 | 5,5 6.9,2.3 5,0 0,0
@@ -54,7 +54,7 @@ Z 0,0 6,0 0,10 6,10
 ' 0.6,0 0,3
 " 0.4,0 0,3 | 3,0 2.6,3
 - 0,6 4,6
-+ 0,5.5 5,5.5 | 2.5,3 2.5,8
++ 0,5.5 2.2,5.5 4.4,5.5 6.6,5.5 8.8,5.5 | 4.4,1.1 4.4,3.3 4.4,5.5 4.4,7.7 4.4,9.9
 = 0,4 5,4 | 0,7 5,7
 / 4.6,0 0,10
 ( 2,-0.5 0,2.5 0,7.5 2,10.5
