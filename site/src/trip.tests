@@ -4,7 +4,7 @@ import ./geometry { Point }
 import ./course { Stroke }
 import ./detour { Leg }
 import ./message
-import ./samples { lines_of, random_lines }
+import ./samples { all_taboos, lines_of, random_lines }
 import ./taboo { Breadth, Direction }
 
 const opening_words = "BACK IN FIVE MINUTES"
@@ -84,17 +84,27 @@ test "he walks a T's stem whichever way is unlucky" {
   expect movements(trip_for("T", :north)) == ["straight right", "bent up"]
 }
 
-test "opposite directions bend equally many strokes, and a wider taboo never bends fewer" (
-  seed: Int,
-) {
+fn expect_equal_inconvenience(lines: [Text]) {
   counts = Direction.all.map(direction => {
-    Breadth.all.map(
-      breadth => bent_strokes(Trip(random_lines(seed), Taboo { direction, breadth })).size
-    )
+    Breadth.all.map(breadth => bent_strokes(Trip(lines, Taboo { direction, breadth })).size)
   })
 
   expect counts[..4] == counts[4..]
   expect counts.all(by_width => by_width == by_width.sorted())
+}
+
+test "opposite directions bend equally many strokes, and a wider taboo never bends fewer" (
+  seed: Int,
+) {
+  expect_equal_inconvenience(random_lines(seed))
+}
+
+test "1s, Js and pluses keep to that too, and their houses are within a quarter of their strokes" {
+  lines = lines_of("111\nJJJ\n+++")
+  expect_equal_inconvenience(lines)
+  for taboo in all_taboos() {
+    expect Trip(lines, taboo).journey.legs.all(it => straying_of(it) <= 250.0)
+  }
 }
 
 // How far the most distinctive of these elbows is from the nearest of the others.
