@@ -31,11 +31,10 @@ pub data Leg { from: Point, to: Point, ends_at_house: Bool, stroke: Stroke }
 pub spec fn is_proper(taboo: Taboo, leg: Leg) -> Bool {
   not is_unlucky(taboo, leg.from, leg.to)
     and is_near(leg.stroke, if leg.ends_at_house { reach } else { rounding }, leg.to)
-    and if leg.ends_at_house and is_held_close(taboo, leg.stroke) {
+    and (if leg.ends_at_house and is_held_close(taboo, leg.stroke) {
       is_hugging(leg.stroke, slender_reach, leg.to)
-    } else {
-      true
-    }
+    })
+    and (if leg.ends_at_house and leg.stroke.is_delicate { is_hugging(leg.stroke, reach, leg.to) })
 }
 
 fn is_held_close(taboo: Taboo, stroke: Stroke) -> Bool {
