@@ -9,8 +9,8 @@ pub table Side | sign: Int {
 
 // One straight move. Where it isn't drawn, he carries the crayon. `letter` is the position in the
 // message of the letter that he's drawing, or is on his way to. He keeps closer to a slender
-// stroke, since its letter would otherwise look like another. The cottages keep off the ends of a
-// delicate one, for the same reason.
+// stroke, since its letter would otherwise look like another. A stroke is delicate if its letter
+// is. Then no detour goes far past its ends, and if it's drawn, the cottages keep off them.
 pub data Stroke {
   from: Point,
   to: Point,

@@ -28,6 +28,7 @@ const least_elbow = 150
 pub data Leg { from: Point, to: Point, ends_at_house: Bool, stroke: Stroke }
 
 // A leg goes in a lucky direction, and ends either on its stroke or at a house that's near it.
+// Near a stroke's ends, hugging it is the stricter measure.
 pub spec fn is_proper(taboo: Taboo, leg: Leg) -> Bool {
   not is_unlucky(taboo, leg.from, leg.to)
     and is_near(leg.stroke, if leg.ends_at_house { reach } else { rounding }, leg.to)
@@ -127,6 +128,8 @@ fn zigzag(taboo: Taboo, stroke: Stroke, nights: Int) -> List<Leg>? {
     if is_held_close(taboo, stroke) and not stroke.is_hugged_by(slender_reach, house) {
       return none
     }
+
+    if stroke.is_delicate and not stroke.is_hugged_by(reach, house) { return none }
 
     legs.push(Leg { from, to: house, ends_at_house: true, stroke })
     legs.push(Leg { from: house, to, ends_at_house: false, stroke })

@@ -206,8 +206,10 @@ test "every other stroke keeps the big elbows that it would have outside any let
       to: stroke.to,
       is_drawn: stroke.is_drawn,
       side: stroke.side,
+      is_delicate: stroke.is_delicate,
     }
 
+    expect stroke.is_delicate == (walked.layout.letters[stroke.letter] is '1' | 'J' | '+')
     expect detour.walk(taboo, stroke).map(it => it.to) == detour.walk(taboo, plain).map(it => it.to)
   }
 }

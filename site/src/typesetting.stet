@@ -89,18 +89,21 @@ fn course_through(placed: [Placed], taboo: Taboo) -> Course {
 // He comes down to the baseline first, so that he won't end up standing in front of a house.
 fn step_aside(edit course: Course, last: Placed, index: Size) {
   foot = Point { x: last.right(), y: last.corner.y + letter_height }
+  is_delicate = alphabet.is_delicate(last.character)
   if course.end.y < foot.y - letter_height / 10 {
-    course.go_to(foot.moved(margin / 5, 0), false, index, last.middle())
+    course.go_to(foot.moved(margin / 5, 0), false, index, last.middle(), is_delicate: is_delicate)
   }
 
-  course.go_to(foot.moved(margin, 0), false, index, last.middle())
+  course.go_to(foot.moved(margin, 0), false, index, last.middle(), is_delicate: is_delicate)
 }
 
 // Takes the lane between two lines, so that no house on the way is built in the middle of a word.
 fn return_carriage(edit course: Course, from: Placed, to: Placed, index: Size) {
   lane = to.corner.y - line_gap * 3 / 4
-  course.go_to(Point { x: from.right() + letter_gap, y: lane }, false, index, from.middle())
-  course.go_to(Point { x: to.corner.x - letter_gap, y: lane }, false, index, from.middle())
+  is_delicate = alphabet.is_delicate(to.character)
+  for x in [from.right() + letter_gap, to.corner.x - letter_gap] {
+    course.go_to(Point { x, y: lane }, false, index, from.middle(), is_delicate: is_delicate)
+  }
 }
 
 fn Placed.right(self) -> Int { @corner.x + glyph_of(@character).width }
