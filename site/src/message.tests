@@ -22,6 +22,19 @@ test "a raised or lowered letter is left out and named, even where it would do n
   expect Message("ª") == Message { unknown: ["ª"] }
 }
 
+test "what's left out between two digits leaves one space" {
+  expect Message("12·50") == Message { rows: [["12", "50"]], unknown: ["·"] }
+  expect Message("5×3") == Message { rows: [["5", "3"]], unknown: ["×"] }
+  expect Message(each("5*3", "5**3", "5 * 3")) == Message { rows: [["5", "3"]], unknown: ["*"] }
+  expect Message("2º3ª") == Message { rows: [["2", "3"]], unknown: ["º", "ª"] }
+}
+
+test "anywhere else the gap closes, and a mark that he walks makes none" {
+  expect ["5*A", "A*5", "Zoë", "Cake $5, 20% off", "1:30", "9-5", "3.50"].map(
+    it => Message(it).text()
+  ) == ["5A", "A5", "ZOE", "CAKE 5, 20 OFF", "1:30", "9-5", "3.50"]
+}
+
 test "a message is cut after 48 letters, not counting its spaces" {
   full = "ABCDEFGH ".repeat(6)
   expect not Message(full).is_cut_short

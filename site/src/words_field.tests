@@ -79,6 +79,22 @@ test "a raised letter alone is named, and leaves nothing to walk" {
     == ["He was never taught ª, so he leaves that out. Type a few words, and he will set out."]
 }
 
+test "12·50 has the journey, the link, the title and the file name of 12 50" {
+  tab = open_page(address: "/?words=12+50")
+  spaced = journey_on(tab)
+  tab.type("Your words", "")
+  tab.paste("Your words", "12·50")
+  expect journey_on(tab) == spaced
+  expect tab.texts(css("#words-advice")) == ["He was never taught ·, so he leaves that out."]
+
+  wait(1s)
+  expect tab.address().starts_with("/?words=12%2050&")
+
+  tab.click("Save the poster")
+  [file] = tab.downloads() else panic("there should be one download")
+  expect file.name == "courtier-12-50.svg" and file.text().contains("<title>12 50</title>")
+}
+
 test "four rows of 16 Ws are cut to three" {
   tab = open_page(address: "/?words=")
   tab.paste("Your words", "{"W".repeat(16)}\n".repeat(4))
