@@ -76,6 +76,47 @@ test "whatever is typed, he can draw what's kept" (typed: Text) {
   }
 }
 
+// One of each kind of thing that can be typed, and what it's walked as by itself.
+table Key    | typed: Str          | walked: Str | is_named: Bool {
+  digit      | "5"                 | "5"         | false
+  wide_digit | "３"                | "3"         | false
+  keycap     | "7\u{fe0f}\u{20e3}" | "7"         | false
+  letter     | "é"                 | "E"         | false
+  point      | "."                 | "."         | false
+  space      | " "                 | " "         | false
+  enter      | "\n"                | "\n"        | false
+  invisible  | "\u{200b}"          | ""          | false
+  sign       | "×"                 | ""          | true
+  raised     | "²"                 | ""          | true
+}
+
+fn is_digit_key(key: Key?) -> Bool { key is some(:digit | :wide_digit | :keycap) }
+
+test "whatever five keys are typed, two digits are parted just where something named was between" {
+  for number in 0..Key.all.size.pow(5) {
+    keys = List.filled_by(5, at => Key.all[number / Key.all.size.pow(at) % Key.all.size])
+    plainly = List.filled_by(5, at => {
+      before = keys[..at].last_where(it => it.walked != "")
+      after = keys[at..].first_where(it => it.walked != "")
+      is_between_digits = is_digit_key(before) and is_digit_key(after)
+      if keys[at].is_named and is_between_digits { " " } else { keys[at].walked }
+    })
+
+    message = Message(keys.map(it => it.typed).join(""))
+    expect message.rows == Message(plainly.join("")).rows
+    expect message.unknown == Set.of(keys.filter(it => it.is_named).map(it => "{it.typed}")).keys()
+  }
+}
+
+test "no character in Unicode is named from between two digits that are then side by side" {
+  set_time_limit(120s)
+  for code in 0..=0x10ffff {
+    character = Char.of(code) else continue
+    message = Message("1{character}2")
+    expect message.unknown.is_empty() or not message.text().contains("12")
+  }
+}
+
 // Quotes and dashes may be straightened, so this makes them all alike.
 fn without_typography(text: Str) -> List<Char> {
   text.chars.list().map(it => if `'‘’"“”-–—`.contains("{it}") { '-' } else { it })
