@@ -63,19 +63,30 @@ fn is_line_break(character: Char) -> Bool {
 fn walkable_words(typed_row: Str, edit unknown: List<Text>) -> List<Text> {
   var words = List<Text>()
   for typed_word in unicode.words(typed_row) {
-    var word = ""
+    var word = "", has_gap = false
     for character in unicode.graphemes(typed_word) {
-      if capitals_for(character) is some(capitals) {
-        word += capitals
-      } else if not unknown.has(character) {
-        unknown.push(character)
+      capitals = capitals_for(character) else {
+        if not unknown.has(character) { unknown.push(character) }
+        has_gap = true
+        continue
       }
+
+      // An invisible character neither makes a gap nor closes one.
+      if capitals.is_empty() { continue }
+      if has_gap and would_join_numbers(word, capitals) { words.push(replace(edit word, "")) }
+      word += capitals
+      has_gap = false
     }
 
     if not word.is_empty() { words.push(word) }
   }
 
   words
+}
+
+// Whoever gets the poster isn't told what was left out, and would read 12·50 as 1250.
+fn would_join_numbers(before: Str, after: Str) -> Bool {
+  before.bytes.last() is some('0'..='9') and after.bytes.first() is some('0'..='9')
 }
 
 // Accents are dropped, and one character may need several capitals, as ß does.
