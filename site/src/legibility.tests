@@ -87,6 +87,21 @@ fn expect_a_plus(wax: [Dab]) {
   }
 }
 
+// If an A's bar sags to one of its feet, that leg is lost, and the rest is a 4.
+fn expect_an_a(wax: [Dab]) {
+  (_, bar) = range_of(wax.filter(it => it.line == 1).map(it => it.y))
+  for side in [-1, 1] {
+    expect wax.any(it => it.line == 0 and it.x * side > 100 and it.y > bar + 125)
+  }
+}
+
+// If a Y's stem climbs up beside an arm, the two make the upright of an open 4.
+fn expect_a_wye(wax: [Dab]) {
+  stem = wax.filter(it => it.line == 1)
+  expect stem.all(it => it.y > 0 or it.x.abs() <= 210)
+  expect length_shown(stem, it => it.y > 200) >= 100
+}
+
 fn expect_to_read_rightly(typed: Str, taboo: Taboo) {
   walked = Trip(lines_of(typed), taboo)
   cottages = svg_file.write("", lodgings.cottages(walked.timetable), :wide, walked.end())
@@ -97,6 +112,8 @@ fn expect_to_read_rightly(typed: Str, taboo: Taboo) {
       '1' => expect_a_one(dabs_along(legs, parts))
       'J' => expect_a_jay(dabs_along(legs, parts))
       '+' => expect_a_plus(dabs_along(legs, parts))
+      'A' => expect_an_a(dabs_along(legs, parts))
+      'Y' => expect_a_wye(dabs_along(legs, parts))
       else => continue
     }
   }
@@ -121,6 +138,14 @@ test "under the opening taboo, a plus is a cross" {
 
 test "under every taboo, three rows of 1s, Js and pluses all read rightly" {
   expect_to_read_rightly("111\nJJJ\n+++", each(all_taboos()))
+}
+
+test "under southeast, an A isn't a 4" {
+  expect_to_read_rightly("GATE A4", Taboo { direction: :southeast, breadth: :devout })
+}
+
+test "under southeast, a Y isn't a 4" {
+  expect_to_read_rightly("ROW Y7", Taboo { direction: :southeast, breadth: :insufferable })
 }
 
 // The characters that a detour could most easily turn into others.
