@@ -149,7 +149,7 @@ test "under southeast, a Y isn't a 4" {
 }
 
 // The characters that a detour could most easily turn into others.
-const measured = ["1", "J", "+"]
+const measured = ["1", "J", "+", "A", "Y"]
 
 // A character's tilt depends on its place, and decides where its elbows are.
 test "under every taboo, a measured character reads rightly at every place in a message" {
