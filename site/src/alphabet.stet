@@ -16,12 +16,14 @@ pub fn glyph_of(character: Char) -> read Glyph {
   glyph_for(character) else panic("there's no glyph for this character")
 }
 
-// Whether this run is the stem of an I or a T, or the bar of an H. Those cross the middle of their
-// letters, where a broad zigzag would make an E of the I, or an M of the H.
-pub fn is_slender(character: Char, run: Size) -> Bool { character is 'H' | 'I' | 'T' and run == 1 }
+// Whether this run is the stem of an I or a T, or the bar of an A or an H. Those cross the middle
+// of their letters, where a broad zigzag would make an E of the I, a 4 of the A, or an M of the H.
+pub fn is_slender(character: Char, run: Size) -> Bool {
+  character is 'A' | 'H' | 'I' | 'T' and run == 1
+}
 
 // Whether this character is known by small parts, such as a flag, which one cottage could hide.
-pub fn is_delicate(character: Char) -> Bool { character is '1' | 'J' | '+' }
+pub fn is_delicate(character: Char) -> Bool { character is '1' | 'J' | 'Y' | '+' }
 
 fn read_glyphs(text: Str) -> Map<Char, Glyph> {
   var found = Map<Char, Glyph>()

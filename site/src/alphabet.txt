@@ -31,7 +31,7 @@ U 0,0 0,8 2,10 4,10 6,8 6,0
 V 0,0 3.3,10 6.6,0
 W 0,0 2,10 4.7,4 7.4,10 9.4,0
 X 0,0 6.5,10 | 6.5,0 0,10
-Y 0,0 3.3,5 6.6,0 | 3.3,5 3.3,10
+Y 0,0 3.3,5 6.6,0 | 3.3,5 3.3,7.5 3.3,10
 Z 0,0 6,0 0,10 6,10
 
 0 3.5,0 1.5,0 0,2 0,8 1.5,10 3.5,10 5,8 5,2 3.5,0

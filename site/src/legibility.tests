@@ -89,8 +89,8 @@ fn expect_a_plus(wax: [Dab]) {
 
 // If an A's bar sags to one of its feet, that leg is lost, and the rest is a 4.
 fn expect_an_a(wax: [Dab]) {
-  (_, bar) = range_of(wax.filter(it => it.line == 1).map(it => it.y))
   for side in [-1, 1] {
+    (_, bar) = range_of(wax.filter(it => it.line == 1 and it.x * side > 0).map(it => it.y))
     expect wax.any(it => it.line == 0 and it.x * side > 100 and it.y > bar + 125)
   }
 }

@@ -147,11 +147,11 @@ test "at any width, no capital is bent alike by opposite directions" {
   expect 4 * differences.count(it => it >= 50) >= 3 * differences.size
 }
 
-// Whether this is the stem of an I or a T, or the bar of an H, going by its shape alone.
+// Whether this is the stem of an I or a T, or the bar of an A or an H, going by its shape alone.
 fn crosses_its_letter(walked: Trip, stroke: Stroke) -> Bool {
   is_upright = (stroke.to.y - stroke.from.y).abs() > (stroke.to.x - stroke.from.x).abs()
   letter = walked.layout.letters[stroke.letter]
-  stroke.is_drawn and if is_upright { letter is 'I' | 'T' } else { letter == 'H' }
+  stroke.is_drawn and if is_upright { letter is 'I' | 'T' } else { letter is 'A' | 'H' }
 }
 
 // How far a leg ends from the nearest point of its stroke, which may be one of its ends.
@@ -171,17 +171,17 @@ fn expect_slender(walked: Trip, count: Int) {
 }
 
 test "the widest taboo doesn't make an E of an I, or an M of an H" {
-  (text, direction) =
-    each((opening_words, Direction.south), ("HI THERE HELLO MATHEW", Direction.east))
-  expect_slender(trip_for(text, direction, breadth: :insufferable), 4)
+  (text, direction, count) =
+    each((opening_words, Direction.south, 4), ("HI THERE HELLO MATHEW", Direction.east, 5))
+  expect_slender(trip_for(text, direction, breadth: :insufferable), count)
 }
 
-test "from 75°, every I, T and H keeps within a sixth of its stem or bar, however it's tilted" {
-  letter = each("I", "T", "H")
+test "from 75°, every I, T, A and H keeps within a sixth of its stem or bar, however it's tilted" {
+  letter = each("I", "T", "A", "H")
   (direction, breadth) = (each(Direction.all), each(Breadth.prudent, :devout, :insufferable))
   is_bent = match direction {
-    :north | :south => letter != "H"
-    :east | :west => letter == "H"
+    :north | :south => letter is "I" | "T"
+    :east | :west => letter is "A" | "H"
     else => breadth.degrees > 90
   }
 
@@ -209,7 +209,7 @@ test "every other stroke keeps the big elbows that it would have outside any let
       is_delicate: stroke.is_delicate,
     }
 
-    expect stroke.is_delicate == (walked.layout.letters[stroke.letter] is '1' | 'J' | '+')
+    expect stroke.is_delicate == (walked.layout.letters[stroke.letter] is '1' | 'J' | 'Y' | '+')
     expect detour.walk(taboo, stroke).map(it => it.to) == detour.walk(taboo, plain).map(it => it.to)
   }
 }

@@ -75,7 +75,7 @@ fn course_through(placed: [Placed], taboo: Taboo) -> Course {
           step > 0,
           index,
           letter.middle(),
-          is_slender: is_slender,
+          is_slender: is_slender and step > 0,
           is_delicate: is_delicate,
         )
       }
