@@ -65,10 +65,13 @@ fn expect_a_jay(wax: [Dab]) {
   (left, right) = range_of(wax.filter(it => it.y < -100).map(it => it.x))
   expect right - left <= 250
 
-  top = length_shown(wax, it => it.y < -350)
+  // A cottage on the road may stand on the stem, so long as the stem shows above and below it.
+  (top, stem) = (length_shown(wax, it => it.y < -350), length_shown(wax, it => it.y < -100))
+  expect top > 0 and stem >= 150
+
   hook = length_shown(wax, it => it.x < left - 250)
   tip = length_shown(wax, it => it.x < left - 250 and it.y < 350)
-  expect top >= 50 and hook >= 200 and tip >= 50
+  expect hook >= 200 and tip >= 50
 }
 
 // An arrow's lines meet at its point. A cross's meet in its middle, and each arm reaches past both
@@ -129,6 +132,13 @@ test "the J of a gate or a seat isn't a 3" {
   expect_to_read_rightly("SEAT J3", Taboo {
     direction: each(:south, :north),
     breadth: each(Breadth.all),
+  })
+}
+
+test "a J reads rightly with a cottage of the next road on its stem" {
+  expect_to_read_rightly(`1(I(#J=XX"+DAZAA5D"IY)`, Taboo {
+    direction: :southeast,
+    breadth: :prudent,
   })
 }
 
