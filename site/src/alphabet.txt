@@ -35,7 +35,7 @@ Y 0,0 3.3,5 6.6,0 | 3.3,5 3.3,7.5 3.3,10
 Z 0,0 6,0 0,10 6,10
 
 0 3.5,0 1.5,0 0,2 0,8 1.5,10 3.5,10 5,8 5,2 3.5,0
-1 0,3.2 4,0 4,2.5 4,5 4,7.5 4,10 | 0.3,10 4,10 7.7,10
+1 0,3.4 4.3,0 4.3,2.5 4.3,5 4.3,7.5 4.3,10 | 0.7,10 4.3,10 8.4,10
 2 0,2 1.7,0 4,0 5.6,2.8 0,10 5.8,10
 3 0,0 5.3,0 2,4.3 5.6,6 4.6,9.5 1.8,10 0,8.7
 4 4.8,0 0,7 6.8,7 | 4.8,0 4.8,7 4.8,10
@@ -54,7 +54,7 @@ Z 0,0 6,0 0,10 6,10
 ' 0.6,0 0,3
 " 0.4,0 0,3 | 3,0 2.6,3
 - 0,6 4,6
-+ 0,5.5 2.2,5.5 4.4,5.5 6.6,5.5 8.8,5.5 | 4.4,1.1 4.4,3.3 4.4,5.5 4.4,7.7 4.4,9.9
++ 0,5.4 2.3,5.4 4.6,5.4 6.9,5.4 9.2,5.4 | 4.6,0.8 4.6,3.1 4.6,5.4 4.6,7.7 4.6,10
 = 0,4 5,4 | 0,7 5,7
 / 4.6,0 0,10
 ( 2,-0.5 0,2.5 0,7.5 2,10.5

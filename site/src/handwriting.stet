@@ -105,7 +105,7 @@ test "what's drawn is what the label says" {
 
   // Each letter wobbles up or down, so this reads just the x of each corner.
   corners = outline.replace("M", " ").words().list().chunks(2).map(it => "{it[0]}")
-  expect group.label == "17" and corners.join(" ") == "0 20 20 20 20 20 1 20 38 50 80 60"
+  expect group.label == "17" and corners.join(" ") == "0 21 21 21 21 21 3 21 42 54 84 64"
 }
 
 expect outline_of("- -", Point { x: 0, y: 0 }).split('M').list().size == 3

@@ -7,7 +7,7 @@ import ./message
 import ./player { Player, Spot, encloses }
 import ./samples { all_taboos, lines_of, random_text, walkable_characters }
 import ./svg_file
-import ./taboo { Breadth, Taboo }
+import ./taboo { Breadth, Direction, Taboo }
 import ./trip { Trip }
 
 // A short length of wax. Its place is measured from the middle of its character, and `line` counts
@@ -127,6 +127,10 @@ test "under a wide taboo, a 1 shows its flag, and its foot on both sides of its 
   expect_to_read_rightly(each("ROOM 113", "FLAT 1L"), Taboo { breadth })
 }
 
+test "a 1's toe shows past the widest of its stem's zigzags" {
+  expect_to_read_rightly("1-\nS\nJ1\nQ\n+J", Taboo { direction: :north, breadth: :insufferable })
+}
+
 test "the J of a gate or a seat isn't a 3" {
   expect_to_read_rightly("GATE J7", Taboo { breadth: :prudent })
   expect_to_read_rightly("SEAT J3", Taboo {
@@ -144,6 +148,14 @@ test "a J reads rightly with a cottage of the next road on its stem" {
 
 test "under the opening taboo, a plus is a cross" {
   expect_to_read_rightly(each("TOM + ANN", "3+4=7"), Taboo {})
+}
+
+test "the cottages on the road leave some of a 1's toe, and of a plus's lower arm" {
+  (typed, direction) = each(
+    ("Y?)1 AJ1++/ZA\n<Y#91+DJHQ+COA&>\nYJ31 4J", Direction.north),
+    ("JWO+OUA>=Y>I1R=J\nEH+N=A7&", Direction.east),
+  )
+  expect_to_read_rightly(typed, Taboo { direction, breadth: :insufferable })
 }
 
 test "under every taboo, three rows of 1s, Js and pluses all read rightly" {
