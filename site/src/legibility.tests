@@ -183,7 +183,9 @@ test "under every taboo, a measured character reads rightly at every place in a 
 test "under every taboo, a measured character reads rightly before and after any other character" {
   set_time_limit(120s)
   (character, taboo) = (each(measured), each(all_taboos()))
-  for others in walkable_characters().chunks(20) {
+
+  // A longer word would be broken, which would part two neighbors.
+  for others in walkable_characters().chunks(7) {
     expect_to_read_rightly(character + others.join(character) + character, taboo)
   }
 }
