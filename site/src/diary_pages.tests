@@ -68,3 +68,15 @@ test "the diary's letters line up, however short their captions" {
     expect tab.bounding_box(css("{card} .specimen")).x - tab.bounding_box(css(card)).x < 12.0
   }
 }
+
+test "the diary calls a digit a number, and the commonest marks by their names" {
+  tab = open_page(address: "/?words=")
+  tab.paste("Your words", "7.,!?'&")
+  subjects = [
+    "The number 7", "The full stop", "The comma", "The exclamation mark", "The question mark",
+    "The apostrophe", "The & sign",
+  ]
+  reports = tab.texts(css(".diary .report"))
+  expect reports.size == subjects.size
+  for i, report in reports { expect report.starts_with("{subjects[i]} ") }
+}

@@ -159,3 +159,23 @@ test "he and his crayon stay on the paper" {
     expect paper.y < him.y and paper.x < him.x and him.x + him.width < paper.x + paper.width
   }
 }
+
+test "signs with a 1, a J, a plus, an A or a Y take just so many nights" {
+  (words, direction, breadth, nights) = each(
+    ("ROOM+113", "south", "insufferable", "57"),
+    ("GATE+J7", "south", "prudent", "14"),
+    ("TOM+%2B+ANN", "south", "customary", "14"),
+    ("GATE+A4", "southeast", "devout", "33"),
+    ("ROW+Y7", "southeast", "insufferable", "45"),
+    ("111%0AJJJ%0A%2B%2B%2B", "northeast", "insufferable", "80"),
+  )
+  tab = open_page(address: "/?words={words}&unlucky={direction}&width={breadth}")
+  tab.click("Finish")
+  expect written(tab, ".nights") == nights
+}
+
+test "with no words, the poster says that he's at home" {
+  tab = open_page(address: "/?words=")
+  expect written(tab, ".report") == "He has nothing to write."
+  expect written(tab, ".aside") == "He is at home, facing a safe way."
+}

@@ -101,3 +101,18 @@ test "the pace can be chosen with no words, and outlasts new words, paper and ta
   expect tab.is_checked("Brisk") and tab.is_visible("Pause")
   expect duration(tab) == Trip(["HEN"], Taboo { direction: :west }, pace: :brisk).end()
 }
+
+// The full stop's caption doesn't wait for him to step aside, so he slows to give the V's its time.
+test "the captions for V. come on the very millisecond, at both paces" {
+  (pace, times) = each(("stately", [3602, 5806, 8006]), ("brisk", [1801, 3903, 6003]))
+  tab = open_page(address: "/?words=V.&pace={pace}")
+  reports = ["He is setting out.", "The letter V ", "The full stop ", "The message took "]
+  for i, time in times {
+    show_moment(tab, time - 1)
+    expect written(tab, ".report").starts_with(reports[i])
+    show_moment(tab, time)
+    expect written(tab, ".report").starts_with(reports[i + 1])
+  }
+
+  expect duration(tab) == times[2]
+}

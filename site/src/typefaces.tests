@@ -40,3 +40,24 @@ test "every direction bends some of the wax, and no two bend it alike" {
 
   expect elbows.all(it => it.size >= 3) and Set.of(elbows).size == 8
 }
+
+test "each typeface shows just five letters of a long word, and the nights of all the words"
+    with test_tabs {
+  tab = open_page(address: "/?words=ELEVENSES+NOW")
+  for n in 1..=8 {
+    // Each letter has the next of six crayons.
+    wax = ".typefaces button:nth-child({n}) .wax path"
+    colors = List.filled_by(tab.count(css(wax)), i => {
+      tab.attribute(css("{wax}:nth-child({i + 1})"), "stroke") else panic("wax has a color")
+    })
+
+    expect Set.of(colors).size == 5
+  }
+
+  expect tab.is_visible("Sans South 21 nights")
+}
+
+test "a typeface may take one night, or none" with test_tabs {
+  tab = open_page(address: "/?words=L")
+  expect tab.is_visible("Sans South 1 night") and tab.is_visible("Sans Southeast 0 nights")
+}

@@ -101,3 +101,27 @@ test "four rows of 16 Ws are cut to three" {
   expect rows_on(tab) == [16, 16, 16]
   expect tab.texts(css("#words-advice")) == ["He stops after 48 letters."]
 }
+
+test "words that he can walk whole get a reminder of the limits" {
+  tab = open_page(address: "/?words=HEN")
+  expect tab.texts(css("#words-advice"))
+    == ["Up to 48 letters, in up to six rows. Enter starts a row. He walks in capitals."]
+}
+
+test "six characters that he was never taught are named, and any more are the rest" {
+  (typed, named) = each(("A $%*^_~", "$ % * ^ _ ~"), ("A $%*^_~|", "$ % * ^ _ ~ and the rest"))
+  tab = open_page(address: "/?words=")
+  tab.paste("Your words", typed)
+  expect tab.texts(css("#words-advice")) == ["He was never taught {named}, so he leaves that out."]
+}
+
+test "words that pass every limit are told of each, and the link has just what he walks" {
+  tab = open_page(address: "/?words=")
+  tab.paste("Your words", "$WWWWWWWWW\n".repeat(7))
+  expect tab.texts(css("#words-advice")) == [
+    "He was never taught $, so he leaves that out. He stops after six rows. He stops after 48 letters.",
+  ]
+
+  wait(1s)
+  expect tab.address().starts_with("/?words={"WWWWWWWWW%0A".repeat(5)}WWW&")
+}
