@@ -5,18 +5,7 @@
 import assert from "node:assert/strict";
 import { existsSync, readdirSync, readFileSync } from "node:fs";
 import { join } from "node:path";
-import { until, withSite } from "./site.mjs";
-
-async function openPage(browser, address, query) {
-  const page = await browser.openTab(`${address}/?${new URLSearchParams(query)}`);
-  await until("the page", () => page(() => document.querySelector(".poster") !== null));
-  return page;
-}
-
-// This runs in a tab.
-function press(label) {
-  [...document.querySelectorAll("button")].find((it) => it.textContent.trim() === label).click();
-}
+import { openPage, press, until, withSite } from "./site.mjs";
 
 // Spreads the finished poster over a window of this size, and photographs it.
 async function photograph(page, width, height) {

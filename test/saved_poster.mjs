@@ -7,7 +7,7 @@ import assert from "node:assert/strict";
 import { existsSync, readFileSync } from "node:fs";
 import { join } from "node:path";
 import { pathToFileURL } from "node:url";
-import { until, withSite } from "./site.mjs";
+import { openPage, press, until, withSite } from "./site.mjs";
 
 // The finished poster is held for seven seconds, and fades for half of one.
 const hold = 7000;
@@ -70,12 +70,11 @@ function expectAlike(saved, shown, when) {
 }
 
 async function compare(browser, address, folder, query) {
-  const page = await browser.openTab(`${address}/?${query}&unlucky=south&width=prudent`);
-  await until("the page", () => page(() => document.querySelector(".poster") !== null));
+  const page = await openPage(browser, address, { ...query, unlucky: "south", width: "prudent" });
   const end = await page(() => Number(document.querySelector(".playback input").max));
 
   const file = join(folder, "courtier-be-late.svg");
-  await page(() => document.querySelector(".keepsakes .primary").click());
+  await page(press, "Save the poster");
   await until("the download", () => existsSync(file));
   const film = await browser.openTab(pathToFileURL(file).href);
   const hasLoaded = () => document.rootElement !== null && document.readyState === "complete";
@@ -108,6 +107,12 @@ async function compare(browser, address, folder, query) {
 }
 
 // On tall paper, some of the captions wrap.
-for (const query of ["words=be+late", "words=be%0Alate&paper=tall", "words=be+late&pace=brisk"]) {
+const queries = [
+  { words: "be late" },
+  { words: "be\nlate", paper: "tall" },
+  { words: "be late", pace: "brisk" },
+];
+
+for (const query of queries) {
   await withSite((browser, address, folder) => compare(browser, address, folder, query));
 }

@@ -1,4 +1,4 @@
-// Serves the built page, for a script to try in Chromium.
+// Serves the built page, for a script to open and try in Chromium.
 import assert from "node:assert/strict";
 import { once } from "node:events";
 import { existsSync, mkdtempSync, readFileSync, rmSync } from "node:fs";
@@ -13,6 +13,17 @@ export async function until(what, isReady) {
     assert(tries < 600, `gave up waiting for ${what}`);
     await sleep(100);
   }
+}
+
+export async function openPage(browser, address, query) {
+  const page = await browser.openTab(`${address}/?${new URLSearchParams(query)}`);
+  await until("the page", () => page(() => document.querySelector(".poster") !== null));
+  return page;
+}
+
+// This runs in a tab.
+export function press(label) {
+  [...document.querySelectorAll("button")].find((it) => it.textContent.trim() === label).click();
 }
 
 const types = { ".html": "text/html", ".js": "text/javascript", ".css": "text/css" };
