@@ -1,8 +1,11 @@
 // A child's alphabet, in straight strokes. He walks the capitals, and the captions use all of it.
 import ./geometry { Point }
+import ./hold { Hold }
 
 // A run is the corners that the crayon visits between being put down and being lifted.
-pub data Glyph { runs: List<List<Point>>, width: Int }
+pub data Run { corners: List<Point>, hold: Hold }
+
+pub data Glyph { runs: List<Run>, road_hold: Hold, width: Int }
 
 pub const letter_height = 1000
 
@@ -16,25 +19,29 @@ pub fn glyph_of(character: Char) -> read Glyph {
   glyph_for(character) else panic("there's no glyph for this character")
 }
 
-// Whether this run is the stem of an I or a T, or the bar of an A or an H. Those cross the middle
-// of their letters, where a broad zigzag would make an E of the I, a 4 of the A, or an M of the H.
-pub fn is_slender(character: Char, run: Size) -> Bool {
-  character is 'A' | 'H' | 'I' | 'T' and run == 1
-}
-
-// Whether this character is known by small parts, such as a flag, which one cottage could hide.
-pub fn is_delicate(character: Char) -> Bool { character is '1' | 'J' | 'Y' | '+' }
-
 fn read_glyphs(text: Str) -> Map<Char, Glyph> {
   var found = Map<Char, Glyph>()
   for line in text.lines() {
     if line.is_blank() or line.starts_with("//") { continue }
-    runs = line[2..].split('|').list().map(run => run.words().list().map(read_corner))
-    width = runs.flat_map(run => run.map(corner => corner.x)).max() else panic("a glyph is empty")
-    found[Char(line[0])] = Glyph { runs, width }
+    runs = line[2..].split('|').list().map(read_run)
+    corners = runs.flat_map(run => run.corners)
+    found[Char(line[0])] = Glyph {
+      runs,
+      road_hold: Hold.of_roads(runs.map(run => run.hold)),
+      width: corners.map(corner => corner.x).max() else panic("a glyph is empty"),
+    }
   }
 
   found
+}
+
+fn read_run(text: Str) -> Run {
+  words = text.words().list()
+  if Hold.from_name(words[0]) is some(hold) {
+    return Run { corners: words[1..].map(read_corner), hold }
+  }
+
+  Run { corners: words.map(read_corner), hold: :ordinary }
 }
 
 fn read_corner(text: Str) -> Point {

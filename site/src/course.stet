@@ -1,5 +1,6 @@
 // The way that he'd go if he made no detours.
 import ./geometry { Point }
+import ./hold { Hold }
 
 // The hand on which he looks for a house, as he faces along a stroke.
 pub table Side | sign: Int {
@@ -8,18 +9,18 @@ pub table Side | sign: Int {
 }
 
 // One straight move. Where it isn't drawn, he carries the crayon. `letter` is the position in the
-// message of the letter that he's drawing, or is on his way to. He keeps closer to a slender
-// stroke, since its letter would otherwise look like another. A stroke is delicate if its letter
-// is. Then no detour goes far past its ends, and if it's drawn, the cottages keep off them.
+// message of the letter that he's drawing, or is on his way to.
 pub data Stroke {
   from: Point,
   to: Point,
   is_drawn: Bool = true,
   letter: Size = 0,
   side: Side = :right,
-  is_slender: Bool = false,
-  is_delicate: Bool = false,
+  hold: Hold = :ordinary,
 }
+
+// What a stroke is for, apart from where it goes.
+pub data Errand { is_drawn: Bool = true, letter: Size = 0, hold: Hold = :ordinary }
 
 // How far a point is to the right of the stroke's line, multiplied by the stroke's length.
 pub fn Stroke.offset_of(self, point: Point) -> Int {
@@ -91,25 +92,19 @@ pub fn Course.new(start: Point) -> Course { Course { strokes: [], end: start } }
 
 // Unless the stroke is slender, any detour will bend away from `middle`, which keeps the inside of
 // a letter clear.
-pub fn Course.go_to(
-  edit self,
-  to: Point,
-  is_drawn: Bool,
-  letter: Size,
-  middle: Point,
-  is_slender: Bool = false,
-  is_delicate: Bool = false,
-) {
+pub fn Course.go_to(edit self, to: Point, errand: Errand, middle: Point) {
   claim @end == to
   claim @strokes.size == old @strokes.size + if to == old @end { 0 } else { 1 }
   claim @strokes[..old @strokes.size] == old @strokes
   claim every added in @strokes[old @strokes.size..] {
-    added
-      == Stroke { from: old @end, to, is_drawn, letter, side: added.side, is_slender, is_delicate }
+    added.from == old @end
+      and added.to == to
+      and Errand { is_drawn: added.is_drawn, letter: added.letter, hold: added.hold } == errand
   }
 
   if to == @end { return }
-  stroke = Stroke { from: @end, to, is_drawn, letter, is_slender, is_delicate }
+  Errand { is_drawn, letter, hold } = errand
+  stroke = Stroke { from: @end, to, is_drawn, letter, hold }
   @strokes.push(Stroke {
     ..stroke,
     side: if stroke.offset_of(middle) > 0 { :left } else { :right },
@@ -122,7 +117,7 @@ test "a detour bends away from the middle of its letter" {
   middle = Point { x: 5, y: 5 }
   var course = Course(Point { x: 0, y: 0 })
   for (x, y) in [(0, 10), (0, 10), (10, 1), (10, 10)] {
-    course.go_to(Point { x, y }, true, 0, middle)
+    course.go_to(Point { x, y }, Errand {}, middle)
   }
 
   // The move that goes nowhere is left out. For someone who's going south, west is on the right.

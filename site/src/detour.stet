@@ -3,21 +3,16 @@
 import ./alphabet
 import ./course { Side, Stroke, gains_ground, is_hugging, is_near, overshoot, progress }
 import ./geometry { Point }
+import ./hold { reach, slender_reach }
 import ./taboo { Taboo, is_unlucky }
 
 part proofs/detour
 
-// No house is further than this from its stroke, which is a quarter of a letter's height.
-pub const reach = 250
-
-// Under a wide taboo, a slender stroke's houses are no further than this, which is a sixth.
-const slender_reach = 166
-
 // Positions are whole numbers, so one that's on a slanting stroke may miss it by this much.
 pub const rounding = 2
 
-// The planner and its claims share those limits, so this keeps them from being loosened
-// together.
+// The planner and its claims share that limit and those of hold.stet, so this keeps them from being
+// loosened together.
 claim 4 * reach <= alphabet.letter_height and 500 * rounding <= alphabet.letter_height
 claim 6 * slender_reach <= alphabet.letter_height
 
@@ -28,18 +23,22 @@ const least_elbow = 150
 pub data Leg { from: Point, to: Point, ends_at_house: Bool, stroke: Stroke }
 
 // A leg goes in a lucky direction, and ends either on its stroke or at a house that's near it.
-// Near a stroke's ends, hugging it is the stricter measure.
 pub spec fn is_proper(taboo: Taboo, leg: Leg) -> Bool {
   not is_unlucky(taboo, leg.from, leg.to)
-    and is_near(leg.stroke, if leg.ends_at_house { reach } else { rounding }, leg.to)
-    and (if leg.ends_at_house and is_held_close(taboo, leg.stroke) {
-      is_hugging(leg.stroke, slender_reach, leg.to)
-    })
-    and (if leg.ends_at_house and leg.stroke.is_delicate { is_hugging(leg.stroke, reach, leg.to) })
+    and if leg.ends_at_house {
+      is_held(taboo, leg.stroke, leg.to)
+    } else {
+      is_near(leg.stroke, rounding, leg.to)
+    }
 }
 
-fn is_held_close(taboo: Taboo, stroke: Stroke) -> Bool {
-  stroke.is_slender and taboo.breadth.degrees >= 75
+// The rule for a house. It doesn't read the columns of Hold, so a slip in those can't change it.
+pub spec fn is_held(taboo: Taboo, stroke: Stroke, house: Point) -> Bool {
+  is_near(stroke, reach, house) and match stroke.hold {
+    :ordinary => true
+    :slender => taboo.breadth.degrees < 75 or is_hugging(stroke, slender_reach, house)
+    :delicate | :delicate_road => is_hugging(stroke, reach, house)
+  }
 }
 
 // A stroke's last leg.
@@ -120,16 +119,10 @@ fn zigzag(taboo: Taboo, stroke: Stroke, nights: Int) -> List<Leg>? {
     house = find_house(taboo, from, to, side, lean_for(taboo, stroke))
     proof cuts_advance(stroke, night, nights, from, to)
     proof cuts_stay_near(stroke, night + 1, nights, to, house)
-    if not (stroke.passes_within(reach, house) and stroke.passes_within(rounding, to)) {
-      return none
-    }
-
     proof small_detours_hug(stroke, night + 1, nights, to, house)
-    if is_held_close(taboo, stroke) and not stroke.is_hugged_by(slender_reach, house) {
+    if not (may_lodge_at(taboo, stroke, house) and stroke.passes_within(rounding, to)) {
       return none
     }
-
-    if stroke.is_delicate and not stroke.is_hugged_by(reach, house) { return none }
 
     legs.push(Leg { from, to: house, ends_at_house: true, stroke })
     legs.push(Leg { from: house, to, ends_at_house: false, stroke })
@@ -139,11 +132,19 @@ fn zigzag(taboo: Taboo, stroke: Stroke, nights: Int) -> List<Leg>? {
   legs
 }
 
+fn may_lodge_at(taboo: Taboo, stroke: Stroke, house: Point) -> Bool {
+  claim result == is_held(taboo, stroke, house)
+
+  if not stroke.passes_within(reach, house) { return false }
+  hug = stroke.hold.hug else return true
+  taboo.breadth.degrees < stroke.hold.from_degrees or stroke.is_hugged_by(hug, house)
+}
+
 // Opposite directions often bend the same strokes. To keep their typefaces apart, one of each pair
 // has lopsided elbows, which turn this many hundredths of the way closer to their nearer end. Under
 // a wide taboo that costs nights, and a full lean would crowd the letters with cottages.
 fn lean_for(taboo: Taboo, stroke: Stroke) -> Int {
-  if stroke.is_slender or not stroke.is_drawn { return 0 }
+  if stroke.hold == :slender or not stroke.is_drawn { return 0 }
   is_lopsided = taboo.direction is :west | :northwest | :north | :northeast
   if not is_lopsided { 0 } else if taboo.breadth.degrees <= 75 { 22 } else { 15 }
 }
@@ -151,7 +152,7 @@ fn lean_for(taboo: Taboo, stroke: Stroke) -> Int {
 // A slender stroke has no outside to bend toward, so he picks a hand by the letter's place. He
 // faces the other way under the opposite taboo, which gives a mirror image.
 fn side_for(taboo: Taboo, stroke: Stroke, night: Int, nights: Int) -> Side {
-  if not stroke.is_slender { return stroke.side }
+  if stroke.hold != :slender { return stroke.side }
 
   // A row of houses down one side would make a bracket of an I, so a stem has them on each side in
   // turn, from the top. The bar of an H doesn't, since it would then look like the middle of a W.

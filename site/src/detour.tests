@@ -37,11 +37,11 @@ test "a way is found along any stroke" (taboo: Taboo, x: Offset, y: Offset, side
 }
 
 test "under a wide taboo, a slender stem has houses on both sides, and a slender bar on one" {
-  stem = Stroke { ..stroke_to(0, 1000), is_slender: true }
+  stem = Stroke { ..stroke_to(0, 1000), hold: :slender }
   down = walk(Taboo { breadth: :prudent }, stem).filter(leg => leg.ends_at_house)
   expect down.map(leg => leg.to.x) == [-129, 129, -129]
 
-  bar = Stroke { ..stroke_to(600, 0), is_slender: true }
+  bar = Stroke { ..stroke_to(600, 0), hold: :slender }
   across = walk(Taboo { direction: :east, breadth: :prudent }, bar).filter(leg => leg.ends_at_house)
   expect across.map(leg => leg.to.y) == [116, 116]
 }

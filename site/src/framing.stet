@@ -1,7 +1,7 @@
 // Makes a journey as large as it can be, while all that's drawn along it stays inside a field.
 import ./course { Course, is_near }
-import ./detour
 import ./geometry { Point }
+import ./hold
 import ./typesetting { Layout }
 
 pub data Area { left: Int, top: Int, right: Int, bottom: Int }
@@ -33,7 +33,7 @@ pub fn fit(layout: Layout, field: Area) -> Placement {
   // There's room for him wherever a detour could take him.
   claim every stroke in layout.course.strokes {
     every point: Point {
-      if is_near(stroke, detour.reach, point) { has_room(field, result, point) }
+      if is_near(stroke, hold.reach, point) { has_room(field, result, point) }
     }
   }
 
@@ -79,19 +79,19 @@ fn ground_for(course: Course) -> Area {
 }
 
 spec fn has_room_for_detour(ground: Area, point: Point) -> Bool {
-  ground.left <= point.x - detour.reach + overhang.left
-    and ground.top <= point.y - detour.reach + overhang.top
-    and point.x + detour.reach + overhang.right <= ground.right
-    and point.y + detour.reach + overhang.bottom <= ground.bottom
+  ground.left <= point.x - hold.reach + overhang.left
+    and ground.top <= point.y - hold.reach + overhang.top
+    and point.x + hold.reach + overhang.right <= ground.right
+    and point.y + hold.reach + overhang.bottom <= ground.bottom
 }
 
 // All that might be drawn on a detour from here.
 fn room_round(point: Point) -> Area {
   Area {
-    left: point.x - detour.reach + overhang.left,
-    top: point.y - detour.reach + overhang.top,
-    right: point.x + detour.reach + overhang.right,
-    bottom: point.y + detour.reach + overhang.bottom,
+    left: point.x - hold.reach + overhang.left,
+    top: point.y - hold.reach + overhang.top,
+    right: point.x + hold.reach + overhang.right,
+    bottom: point.y + hold.reach + overhang.bottom,
   }
 }
 

@@ -85,7 +85,7 @@ fn outline_of(text: Str, start: Point) -> Text {
     if character != ' ' {
       drop = wobble.between(-45, 45)
       for run in alphabet.glyph_of(character).runs {
-        outline += path_through(run.map(it => it.moved(x, start.y + drop)))
+        outline += path_through(run.corners.map(it => it.moved(x, start.y + drop)))
       }
     }
 

@@ -14,7 +14,9 @@ fn corners_of(writing: Shape) -> List<Spot> {
 }
 
 fn corners_needed(text: Str) -> Int {
-  text.replace(" ", "").chars.list().sum(it => alphabet.glyph_of(it).runs.sum(run => run.size))
+  text.replace(" ", "").chars
+    .list()
+    .sum(it => alphabet.glyph_of(it).runs.sum(run => run.corners.size))
 }
 
 // Its report is below the journey, its aside below that, and both are above the total.

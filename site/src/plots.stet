@@ -54,8 +54,8 @@ pub fn survey(elbows: [Point], marks: [Point], letter_count: Size) -> List<Plot>
 
 // The places in the wax that the cottages make way for.
 pub fn landmarks(legs: [Leg]) -> List<Point> {
-  delicate = legs.map(it => it.stroke).filter(it => it.is_drawn and it.is_delicate)
-  small_marks(legs) + Set.of(delicate.flat_map(it => [it.from, it.to])).keys()
+  kept_clear = legs.map(it => it.stroke).filter(it => it.hold.has_clear_ends)
+  small_marks(legs) + Set.of(kept_clear.flat_map(it => [it.from, it.to])).keys()
 }
 
 // The middle of each small mark that he makes between putting the crayon down and lifting it.

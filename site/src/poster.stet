@@ -2,8 +2,8 @@
 import ./courtier
 import ./course { is_near }
 import ./crayons
-import ./detour
 import ./framing { Placement, has_room }
+import ./hold
 import ./inscriptions
 import ./lodgings
 import ./paper { Paper }

@@ -12,7 +12,7 @@ import ./taboo { Breadth, Direction, Taboo }
 import ./typesetting { Layout }
 
 // It's held for seven seconds, and fades for half of one.
-const hold = 7000
+const hold_time = 7000
 const pause = 7500
 
 fn play(walked: Trip, paper: Paper = :wide) -> Player {
@@ -62,7 +62,7 @@ fn total_in(marks: [Mark]) -> Int {
 }
 
 const digit_corners: List<List<Point>> =
-  "0123456789".chars.list().map(it => glyph_of(it).runs.flat_map(run => run))
+  "0123456789".chars.list().map(it => glyph_of(it).runs.flat_map(run => run.corners))
 
 fn traces(numbers: [F64], corners: [Point]) -> Bool {
   if numbers.size < 2 * corners.size { return false }
@@ -78,7 +78,7 @@ fn traces(numbers: [F64], corners: [Point]) -> Bool {
 test "the finished poster has a whole mark for every leg, and none of them is unlucky" {
   walked = sample_trip(each(0..40))
   (film, taboo, end) = (play(walked), walked.journey.taboo, walked.end())
-  for marks in [film.still(), film.at(end + 1), film.at(end + pause + end + hold - 1)] {
+  for marks in [film.still(), film.at(end + 1), film.at(end + pause + end + hold_time - 1)] {
     for class in ["wax", "streaks", "footprints"] {
       legs = walked.journey.legs.filter(it => it.stroke.is_drawn == (class != "footprints"))
       lines = layer(marks, class)
@@ -206,9 +206,9 @@ fn Bounds.distance_to(self, spot: Spot) -> F64 {
 test "a saved poster holds for seven seconds, fades, and begins again on a clean sheet" {
   walked = Trip(["LET"], Taboo {})
   (film, end) = (play(walked), walked.end())
-  expect film.at(end + 1) == film.still() and film.at(end + hold - 1) == film.still()
+  expect film.at(end + 1) == film.still() and film.at(end + hold_time - 1) == film.still()
 
-  curtain = film.at(end + hold + 250).last() else panic("nothing shows")
+  curtain = film.at(end + hold_time + 250).last() else panic("nothing shows")
   expect curtain.outline == "M0 0H1200V900H0Z" and curtain.fill == crayons.paper
   expect 0.49 < curtain.opacity < 0.51
 
@@ -235,7 +235,7 @@ test "in every round, a saved E is reported for two seconds once it's whole, and
     expect layer(marks, "wax") == layer(film.still(), "wax")
   }
 
-  for marks in [film.at(end + 1), film.at(end + hold - 1), film.still()] {
+  for marks in [film.at(end + 1), film.at(end + hold_time - 1), film.still()] {
     expect reports(marks, "The message took three days. He considers this prompt.")
   }
 }

@@ -1,13 +1,13 @@
 // A few finished letters by themselves, with their cottages.
 import ./alphabet { letter_height }
-import ./detour
+import ./hold
 import ./lodgings
 import ./stage { Shapes }
 import ./timetable { TimedLeg }
 import ./trail
 
 // This leaves room for a cottage on the outermost elbow.
-const padding = detour.reach + 170
+const padding = hold.reach + 170
 
 // The paper's grain is enlarged by this much, to suit the ground's units.
 const grain = 12

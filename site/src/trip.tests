@@ -3,6 +3,7 @@ import ./diary
 import ./geometry { Point }
 import ./course { Stroke }
 import ./detour { Leg }
+import ./hold { Hold }
 import ./message
 import ./samples { all_taboos, lines_of, random_lines }
 import ./taboo { Breadth, Direction }
@@ -189,12 +190,19 @@ test "from 75°, every I, T, A and H keeps within a sixth of its stem or bar, ho
   expect_slender(walked, if is_bent { message.most_letters } else { 0 })
 }
 
+fn hold_due(walked: Trip, stroke: Stroke) -> Hold {
+  if crosses_its_letter(walked, stroke) { return :slender }
+  if walked.layout.letters[stroke.letter] is not ('1' | 'J' | 'Y' | '+') { return :ordinary }
+  if stroke.is_drawn { :delicate } else { :delicate_road }
+}
+
 test "every other stroke keeps the big elbows that it would have outside any letter" (
   seed: Int,
   taboo: Taboo,
 ) {
   walked = Trip(lines_of("HIT " + random_lines(seed).join(" ")), taboo)
   for stroke in walked.layout.course.strokes {
+    expect stroke.hold == hold_due(walked, stroke)
     if crosses_its_letter(walked, stroke) {
       // Under a narrow taboo, one big elbow is enough.
       expect taboo.breadth.degrees >= 75 or detour.walk(taboo, stroke).size <= 2
@@ -206,10 +214,9 @@ test "every other stroke keeps the big elbows that it would have outside any let
       to: stroke.to,
       is_drawn: stroke.is_drawn,
       side: stroke.side,
-      is_delicate: stroke.is_delicate,
+      hold: hold_due(walked, stroke),
     }
 
-    expect stroke.is_delicate == (walked.layout.letters[stroke.letter] is '1' | 'J' | 'Y' | '+')
     expect detour.walk(taboo, stroke).map(it => it.to) == detour.walk(taboo, plain).map(it => it.to)
   }
 }

@@ -1,7 +1,7 @@
 // Centers lines of words, and lays one unbroken course through all their strokes.
 import random
 import ./alphabet { glyph_of, letter_height }
-import ./course { Course }
+import ./course { Course, Errand }
 import ./geometry { Point }
 import ./taboo { Taboo }
 import ./trouble
@@ -18,8 +18,8 @@ const margin = 600
 // `height`.
 pub data Layout { course: Course, letters: List<Char>, width: Int, height: Int }
 
-// A character, and where its top left corner goes.
-type Placed { character: Char, corner: Point }
+// A character, its position among the letters, and where its top left corner goes.
+type Placed { character: Char, index: Size, corner: Point }
 
 pub fn lay_out(lines: [Text], taboo: Taboo) -> Layout {
   placed = place(lines)
@@ -48,7 +48,10 @@ fn place(lines: [Text]) -> List<Placed> {
   for row, line in lines {
     var corner = Point { x: -width_of(line) / 2, y: row * (letter_height + line_gap) }
     for character in line.chars {
-      if character != ' ' { placed.push(Placed { character, corner }) }
+      if character != ' ' {
+        placed.push(Placed { character, index: placed.size, corner })
+      }
+
       corner.x += advance_of(character)
     }
   }
@@ -63,47 +66,43 @@ fn course_through(placed: [Placed], taboo: Taboo) -> Course {
   var course = Course(first.corner.moved(-margin, letter_height))
   for index, letter in placed {
     if index > 0 and placed[index - 1].corner.y != letter.corner.y {
-      return_carriage(edit course, placed[index - 1], letter, index)
+      return_carriage(edit course, placed[index - 1], letter)
     }
 
-    is_delicate = alphabet.is_delicate(letter.character)
-    for at, run in glyph_of(letter.character).runs {
-      is_slender = alphabet.is_slender(letter.character, at)
-      for step, corner in trouble.unluckier_way(taboo, run.map(it => letter.by_hand(it, index))) {
-        course.go_to(
-          corner,
-          step > 0,
-          index,
-          letter.middle(),
-          is_slender: is_slender and step > 0,
-          is_delicate: is_delicate,
-        )
+    (road, middle) = (letter.road(), letter.middle())
+    for run in glyph_of(letter.character).runs {
+      wax = Errand { letter: index, hold: run.hold }
+      for step, corner in trouble.unluckier_way(taboo, run.corners.map(it => letter.by_hand(it))) {
+        course.go_to(corner, if step == 0 { road } else { wax }, middle)
       }
     }
   }
 
-  step_aside(edit course, last, placed.size - 1)
+  step_aside(edit course, last)
   course
 }
 
 // He comes down to the baseline first, so that he won't end up standing in front of a house.
-fn step_aside(edit course: Course, last: Placed, index: Size) {
+fn step_aside(edit course: Course, last: Placed) {
   foot = Point { x: last.right(), y: last.corner.y + letter_height }
-  is_delicate = alphabet.is_delicate(last.character)
   if course.end.y < foot.y - letter_height / 10 {
-    course.go_to(foot.moved(margin / 5, 0), false, index, last.middle(), is_delicate: is_delicate)
+    course.go_to(foot.moved(margin / 5, 0), last.road(), last.middle())
   }
 
-  course.go_to(foot.moved(margin, 0), false, index, last.middle(), is_delicate: is_delicate)
+  course.go_to(foot.moved(margin, 0), last.road(), last.middle())
 }
 
 // Takes the lane between two lines, so that no house on the way is built in the middle of a word.
-fn return_carriage(edit course: Course, from: Placed, to: Placed, index: Size) {
+fn return_carriage(edit course: Course, from: Placed, to: Placed) {
   lane = to.corner.y - line_gap * 3 / 4
-  is_delicate = alphabet.is_delicate(to.character)
   for x in [from.right() + letter_gap, to.corner.x - letter_gap] {
-    course.go_to(Point { x, y: lane }, false, index, from.middle(), is_delicate: is_delicate)
+    course.go_to(Point { x, y: lane }, to.road(), from.middle())
   }
+}
+
+// He carries the crayon, on this letter's account.
+fn Placed.road(self) -> Errand {
+  Errand { is_drawn: false, letter: @index, hold: glyph_of(@character).road_hold }
 }
 
 fn Placed.right(self) -> Int { @corner.x + glyph_of(@character).width }
@@ -115,8 +114,8 @@ fn Placed.middle(self) -> Point {
 // Where a corner of the glyph lands, once the letter is a little tilted and off its line. All the
 // unsteadiness is put in here, before the journey is planned, since any that was added to the
 // drawing afterward might point an unlucky way.
-fn Placed.by_hand(self, corner: Point, seed: Int) -> Point {
-  var hand = random.new(seed)
+fn Placed.by_hand(self, corner: Point) -> Point {
+  var hand = random.new(@index)
   (tilt, drop) = (hand.between(-50, 50), hand.between(-35, 35))
   @corner.moved(
     corner.x - tilt * (corner.y - letter_height / 2) / 1000,

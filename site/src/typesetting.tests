@@ -31,8 +31,8 @@ fn expect_every_stroke(lines: [Text], taboo: Taboo) {
 
   for index, letter in layout.letters {
     drawn = layout.course.strokes.filter(it => it.letter == index and it.is_drawn)
-    var count = 0, start = glyph_of(letter).runs[0][0]
-    for usual in glyph_of(letter).runs {
+    var count = 0, start = glyph_of(letter).runs[0].corners[0]
+    for usual in glyph_of(letter).runs.map(it => it.corners) {
       run = if traces(drawn[count..], usual) { usual } else { usual.reversed() }
       expect traces(drawn[count..], run)
 
@@ -64,7 +64,7 @@ test "each line is drawn from its unluckier end, and on a tie from its usual one
   layout = lay_out(random_lines(seed), taboo)
   drawn = layout.course.strokes.filter(it => it.is_drawn)
   var at = 0
-  for run in layout.letters.flat_map(it => glyph_of(it).runs) {
+  for run in layout.letters.flat_map(it => glyph_of(it).runs).map(it => it.corners) {
     line = drawn[at..at + run.size - 1]
     this_way = line.count(it => taboo.forbids(it.from, it.to))
     other_way = line.count(it => taboo.forbids(it.to, it.from))

@@ -22,10 +22,10 @@ proof fn layers_add_up(trip: Trip, behind: [Shape], totals: [Shape], walk: Shape
 proof fn legs_keep_near(trip: Trip) {
   spec legs = trip.journey.legs
   claim every leg in legs {
-    is_near(leg.stroke, detour.reach, leg.from) and is_near(leg.stroke, detour.reach, leg.to)
+    is_near(leg.stroke, hold.reach, leg.from) and is_near(leg.stroke, hold.reach, leg.to)
   }
 
-  prove every leg in legs { is_near(leg.stroke, detour.reach, leg.to) }
+  prove every leg in legs { is_near(leg.stroke, hold.reach, leg.to) }
   prove every i, leg in legs {
     leg.from == leg.stroke.from
       or (i > 0 and leg.from == legs[i - 1].to and leg.stroke == legs[i - 1].stroke)
