@@ -1,4 +1,5 @@
 import ./alphabet
+import ./bounds { bounds_of }
 import ./pace { Pace }
 import ./player { Spot }
 import ./reading { number_after, numbers_in }
@@ -27,9 +28,9 @@ fn expect_whole(caption: Caption, paper: Paper) {
     and aside.size == corners_needed(caption.aside)
   expect (report + aside).all(it => 18.0 < it.x < F64(paper.width) - 18.0)
 
-  (above, below) = (report.map(it => it.y).sorted(), aside.map(it => it.y).sorted())
-  expect F64(paper.ground_level()) + 10.0 < above[0] and above[above.size - 1] + 3.0 < below[0]
-  expect below[below.size - 1] < F64(paper.height) - 64.0
+  (above, below) = (bounds_of(report), bounds_of(aside))
+  expect F64(paper.ground_level()) + 10.0 < above.top and above.bottom + 3.0 < below.top
+  expect below.bottom < F64(paper.height) - 64.0
 }
 
 test "the longest captions are whole on every paper, and keep to their own room" {

@@ -1,5 +1,6 @@
 // These measure what tells one character from another, on the wax that the cottages leave in view.
 // They go by the middle of the wax, which is 100 wide, and know nothing of the alphabet's corners.
+import ./bounds { range_of }
 import ./detour { Leg }
 import ./geometry { Point }
 import ./lodgings
@@ -17,12 +18,6 @@ type Dab { x: Int, y: Int, line: Int, is_shown: Bool }
 const dab_length = 10
 
 fn spot_at(point: Point) -> Spot { Spot { x: F64(point.x), y: F64(point.y) } }
-
-// The least and the greatest.
-fn range_of(values: [Int]) -> (Int, Int) {
-  (some(low), some(high)) = (values.min(), values.max()) else panic("there's nothing to measure")
-  (low, high)
-}
 
 fn dabs_along(legs: [Leg], cottage_parts: [List<Spot>]) -> List<Dab> {
   corners = legs.flat_map(it => [it.stroke.from, it.stroke.to])

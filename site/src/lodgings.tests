@@ -1,4 +1,5 @@
 // How small a cottage can be in a saved picture, which has two pixels to each of the paper's units.
+import ./bounds { bounds_of }
 import ./framing
 import ./geometry { Point }
 import ./paper { Paper }
@@ -15,9 +16,8 @@ fn least_size(count: Int) -> F64 {
   plot = Plot { middle: Point { x: 0, y: 0 }, width: 160 }
   sizes = List.filled_by(count, seed => {
     marks = Player(svg_file.write("", [house_on(plot, 0, seed)], :wide, 1)).still()
-    corners = marks.flat_map(it => it.corners())
-    (xs, ys) = (corners.map(it => it.x).sorted(), corners.map(it => it.y).sorted())
-    min(xs[xs.size - 1] - xs[0], ys[ys.size - 1] - ys[0])
+    house = bounds_of(marks.flat_map(it => it.corners()))
+    min(house.width(), house.height())
   })
 
   sizes.min() else panic("there are some cottages")

@@ -1,6 +1,7 @@
 // These save a poster, play it, and measure what's on the paper against the brief's rules.
 import codec
 import ./alphabet { glyph_of }
+import ./bounds { Bounds, bounds_of, outer_bounds }
 import ./geometry { Point }
 import ./handwriting { Hand }
 import ./message
@@ -182,25 +183,6 @@ fn crayon_tip(marks: [Mark]) -> Spot {
   parts = layer(marks, "courtier").filter(it => it.has_corners()).map(it => it.corners())
   crayon = parts.max_by(it => bounds_of(it).height()) else panic("he isn't there")
   bounds_of([crayon[0], crayon[crayon.size - 1]]).middle()
-}
-
-type Bounds { left: F64, top: F64, right: F64, bottom: F64 }
-
-fn bounds_of(spots: [Spot]) -> Bounds {
-  (xs, ys) = (spots.map(it => it.x).sorted(), spots.map(it => it.y).sorted())
-  Bounds { left: xs[0], top: ys[0], right: xs[xs.size - 1], bottom: ys[ys.size - 1] }
-}
-
-fn Bounds.has(self, spot: Spot) -> Bool { @left < spot.x < @right and @top < spot.y < @bottom }
-fn Bounds.width(self) -> F64 { @right - @left }
-fn Bounds.height(self) -> F64 { @bottom - @top }
-
-fn Bounds.middle(self) -> Spot {
-  Spot { x: (@left + @right) / 2.0, y: (@top + @bottom) / 2.0 }
-}
-
-fn Bounds.distance_to(self, spot: Spot) -> F64 {
-  spot.distance_to(Spot { x: spot.x.clamp(@left, @right), y: spot.y.clamp(@top, @bottom) })
 }
 
 test "a saved poster holds for seven seconds, fades, and begins again on a clean sheet" {
@@ -407,26 +389,6 @@ test "the words fit the meadow, and there's one caption at a time, which fits th
       expect captions.flat_map(it => it.corners()).all(it => 0.0 < it.x < 1200.0)
     }
   }
-}
-
-// All that a mark could cover, since a curve keeps within its control points.
-fn outer_bounds(mark: Mark) -> Bounds {
-  (inner, edge) =
-    (bounds_of(mark.corners()), mark.stroke_width * mark.matrix.a.hypot(mark.matrix.b) / 2.0)
-  Bounds {
-    left: inner.left - edge,
-    top: inner.top - edge,
-    right: inner.right + edge,
-    bottom: inner.bottom + edge,
-  }
-}
-
-fn Bounds.overlaps(self, other: Bounds) -> Bool {
-  @left < other.right and other.left < @right and @top < other.bottom and other.top < @bottom
-}
-
-fn Bounds.holds(self, other: Bounds) -> Bool {
-  @left <= other.left and other.right <= @right and @top <= other.top and other.bottom <= @bottom
 }
 
 // When he's furthest in each direction, and when the moon rises, passes and sets over the furthest
