@@ -4,6 +4,7 @@ import ./bounds { range_of }
 import ./detour { Leg }
 import ./geometry { Point }
 import ./lodgings
+import ./measuring { cottage_parts_in }
 import ./message
 import ./player { Player, Spot, encloses }
 import ./samples { all_taboos, lines_of, random_text, walkable_characters }
@@ -103,7 +104,7 @@ fn expect_a_wye(wax: [Dab]) {
 fn expect_to_read_rightly(typed: Str, taboo: Taboo) {
   walked = Trip(lines_of(typed), taboo)
   cottages = svg_file.write("", lodgings.cottages(walked.timetable), :wide, walked.end())
-  parts = Player(cottages).still().filter(it => it.class == "house").map(it => it.corners())
+  parts = cottage_parts_in(Player(cottages).still())
   for index, character in walked.layout.letters {
     legs = walked.journey.legs.filter(it => it.stroke.letter == index and it.stroke.is_drawn)
     match character {

@@ -1,4 +1,5 @@
 import test_tabs { BrowserTab, css, wait }
+import ./measuring { cottages_in }
 import ./player { Mark, Player }
 import ./reading { duration, numbers_at, open_page, show_moment, written }
 import ./taboo { Taboo }
@@ -20,8 +21,7 @@ fn night_on(tab: BrowserTab, time: Int) -> (Int, Bool) {
 }
 
 fn night_in(marks: [Mark]) -> (Int, Bool) {
-  houses = Set.of(marks.filter(it => it.class == "house").map(it => it.owner))
-  (houses.size, marks.any(it => it.class == "moon"))
+  (cottages_in(marks).size, marks.any(it => it.class == "moon"))
 }
 
 test "HEN's last night comes twice as soon at Brisk, on the page and in the saved poster" {

@@ -1,11 +1,14 @@
 // These save a poster, play it, and measure what's on the paper against the brief's rules.
-import codec
 import ./alphabet { glyph_of }
 import ./bounds { Bounds, bounds_of, outer_bounds }
 import ./geometry { Point }
 import ./handwriting { Hand }
+import ./measuring {
+  cottage_parts_in, cottages_in, heading_band, lawn, layer, on_paper, play, sheet_of, stands_out,
+  total_band, unit_of,
+}
 import ./message
-import ./player { Mark, Player, Spot, encloses }
+import ./player { Mark, Spot, encloses }
 import ./reading { degrees_off, numbers_in }
 import ./samples { all_taboos, lines_of, random_lines, random_text, walkable_characters }
 import ./svg_file
@@ -16,39 +19,14 @@ import ./typesetting { Layout }
 const hold_time = 7000
 const pause = 7500
 
-fn play(walked: Trip, paper: Paper = :wide) -> Player {
-  Player(svg_file.write("", compose(walked, paper), paper, walked.end()))
-}
-
 // Each taboo gets a message of its own.
 fn sample_trip(number: Int) -> Trip { Trip(random_lines(number), all_taboos()[number]) }
-
-fn layer(marks: [Mark], class: Str) -> List<Mark> { marks.filter(it => it.class == class) }
-
-// Whether the mark's line is a good deal darker than the paper, once it's blended with it.
-fn stands_out(mark: Mark) -> Bool {
-  color = codec.from_hex(mark.stroke[1..]) else return false
-  alpha = F64(color.get(3) else 255) / 255.0 * mark.opacity
-  F64(color[..3].sum(it => 245 - Int(it))) * alpha > 100.0
-}
-
-// The corners of each cottage that's on show.
-fn houses_in(marks: [Mark]) -> List<List<Spot>> {
-  var houses = Map<Int, List<Spot>>()
-  for mark in layer(marks, "house") {
-    expect mark.opacity == 1.0 and stands_out(mark)
-    houses.get_or_insert(mark.owner, []).append(mark.corners())
-  }
-
-  houses.values()
-}
 
 // Reads the figure at the bottom from its strokes. Each digit is moved a little, so it's known by
 // the steps between its corners, which are in fiftieths of its height.
 fn total_in(marks: [Mark]) -> Int {
   [figure] = layer(marks, "nights") else panic("there should be just one total")
-  expect figure.opacity == 1.0
-    and figure.corners().all(it => 0.0 < it.x < 1200.0 and 830.0 < it.y < 900.0)
+  expect figure.opacity == 1.0 and figure.corners().all(it => total_band.has(it))
   expect figure.matrix.d * 50.0 > 20.0 and stands_out(figure)
 
   numbers = numbers_in(figure.outline)
@@ -104,7 +82,7 @@ test "the finished poster has a whole mark for every leg, and none of them is un
     }
 
     expect total_in(marks) == walked.journey.nights()
-    expect houses_in(marks).size == walked.journey.nights()
+    expect cottages_in(marks).size == walked.journey.nights()
   }
 }
 
@@ -114,17 +92,6 @@ test "the pencil guide has just the strokes that he meant to draw" {
   drawn = walked.layout.course.strokes.filter(it => it.is_drawn)
   expect layer(marks, "guide").flat_map(it => it.corners())
     == drawn.flat_map(it => [on_paper(marks, it.from), on_paper(marks, it.to)])
-}
-
-// The pencil guide shows where the ground is on the paper.
-fn on_paper(marks: [Mark], point: Point) -> Spot {
-  guide = marks.first_where(it => it.class == "guide") else panic("there's no guide")
-  guide.matrix.place(F64(point.x), F64(point.y))
-}
-
-// How long one of the ground's units is on the paper.
-fn unit_of(marks: [Mark]) -> F64 {
-  on_paper(marks, Point { x: 0, y: 0 }).distance_to(on_paper(marks, Point { x: 1, y: 0 }))
 }
 
 test "each time round, the trail grows from under his feet, and the total counts the houses" {
@@ -137,7 +104,7 @@ test "each time round, the trail grows from under his feet, and the total counts
     time = (2 * it.walk.from + it.walk.until) / 3
     marks = film.at(start + time)
     expect layer(marks, "wax").size + layer(marks, "footprints").size == at + 1
-    expect total_in(marks) == nights and houses_in(marks).size == nights
+    expect total_in(marks) == nights and cottages_in(marks).size == nights
 
     due = on_paper(
       marks,
@@ -151,7 +118,7 @@ test "each time round, the trail grows from under his feet, and the total counts
     if it.leg.ends_at_house {
       nights += 1
       asleep = film.at(start + (it.night.from + it.night.until) / 2)
-      expect total_in(asleep) == nights and houses_in(asleep).size == nights
+      expect total_in(asleep) == nights and cottages_in(asleep).size == nights
       expect layer(asleep, "courtier").is_empty() and not layer(asleep, "moon").is_empty()
     }
   }
@@ -191,7 +158,8 @@ test "a saved poster holds for seven seconds, fades, and begins again on a clean
   expect film.at(end + 1) == film.still() and film.at(end + hold_time - 1) == film.still()
 
   curtain = film.at(end + hold_time + 250).last() else panic("nothing shows")
-  expect curtain.outline == "M0 0H1200V900H0Z" and curtain.fill == crayons.paper
+  (width, height) = (sheet_of(:wide).width().to_fixed(0), sheet_of(:wide).height().to_fixed(0))
+  expect curtain.outline == "M0 0H{width}V{height}H0Z" and curtain.fill == crayons.paper
   expect 0.49 < curtain.opacity < 0.51
 
   clean = film.at(end + pause)
@@ -229,9 +197,6 @@ test "every round of a saved poster is just like the first" (moment: u16, round:
   expect film.at(Int(round) * length + time) == film.at(time)
 }
 
-// Between the heading and the grass's lower edge.
-const lawn = Bounds { left: 0.0, top: 146.0, right: 1200.0, bottom: 755.0 }
-
 // The messages that are the widest, the tallest and the longest to walk.
 fn extreme_trips() -> List<Trip> {
   ["W".repeat(48), "W ".repeat(48), "WWWWWWW ".repeat(7), "#".repeat(48), "."].flat_map(text => {
@@ -256,7 +221,7 @@ fn comes_within(distance: F64, spot: Spot, corners: [Spot]) -> Bool {
 
 fn expect_countable_cottages(walked: Trip) {
   marks = play(walked).still()
-  (houses, elbows) = (houses_in(marks).map(it => bounds_of(it)), walked.journey.houses())
+  (houses, elbows) = (cottages_in(marks).map(it => it.bounds()), walked.journey.houses())
   parts_of_him =
     layer(marks, "courtier").filter(it => it.has_corners()).map(it => bounds_of(it.corners()))
   letter_height = 1000.0 * unit_of(marks)
@@ -287,13 +252,10 @@ test "every cottage that's counted can be seen, on its own elbow" {
 test "a cottage's wall or roof always reaches its elbow's wax" (seed: Int, taboo: Taboo) {
   walked = Trip(random_lines(seed), taboo)
   marks = play(walked).still()
-  var parts = Map<Int, List<Mark>>()
-  for mark in layer(marks, "house") { parts.get_or_insert(mark.owner, []).push(mark) }
-
-  elbows = walked.journey.houses().map(it => on_paper(marks, it))
-  expect parts.size == elbows.size
-  for i, house in parts.values() {
-    expect house.any(it => comes_within(50.0 * unit_of(marks), elbows[i], it.corners()))
+  (cottages, elbows) = (cottages_in(marks), walked.journey.houses().map(it => on_paper(marks, it)))
+  expect cottages.size == elbows.size
+  for i, cottage in cottages {
+    expect cottage.parts.any(it => comes_within(50.0 * unit_of(marks), elbows[i], it))
   }
 }
 
@@ -305,7 +267,7 @@ test "the cottages can be seen on the most crowded posters too" {
 // leaves out their outlines.
 fn least_cottage_pixels(typed: Str, taboo: Taboo, paper: Paper) -> F64 {
   walked = Trip(lines_of(typed, paper: paper), taboo)
-  houses = houses_in(play(walked, paper: paper).still()).map(it => bounds_of(it))
+  houses = cottages_in(play(walked, paper: paper).still()).map(it => it.bounds())
   expect houses.size == walked.journey.nights()
   houses.map(it => 2.0 * min(it.width(), it.height())).min() else F64.infinity()
 }
@@ -347,13 +309,13 @@ test "the point in 1.5 and the apostrophe in I'LL show beside their cottages" {
   (word, direction) = each(("1.5", Direction.west), ("I'LL", Direction.south))
   marks = play(Trip([word], Taboo { direction })).still()
   second_letter = layer(marks, "wax").filter(it => it.stroke == trail.color_of(1))
-  expect share_on_show(second_letter, layer(marks, "house").map(it => it.corners())) > 0.5
+  expect share_on_show(second_letter, cottage_parts_in(marks)) > 0.5
 }
 
 // A run is the wax between putting the crayon down and lifting it, such as the dot of a colon.
 fn expect_every_run_to_show(walked: Trip) {
   marks = play(walked).still()
-  (wax, cottage_parts) = (layer(marks, "wax"), layer(marks, "house").map(it => it.corners()))
+  (wax, cottage_parts) = (layer(marks, "wax"), cottage_parts_in(marks))
   var run_start = 0, drawn = 0
   for leg in walked.journey.legs {
     if leg.stroke.is_drawn {
@@ -386,7 +348,7 @@ test "the words fit the meadow, and there's one caption at a time, which fits th
     for eighth in 0..=8 {
       captions = film.at(walked.end() * eighth / 8 + 1).filter(it => it.class is "report" | "aside")
       expect captions.map(it => it.class) == ["report", "aside"]
-      expect captions.flat_map(it => it.corners()).all(it => 0.0 < it.x < 1200.0)
+      expect captions.flat_map(it => it.corners()).all(it => sheet_of(:wide).has(it))
     }
   }
 }
@@ -407,12 +369,6 @@ fn extreme_moments(walked: Trip) -> List<Int> {
   }
 
   moments
-}
-
-table sheet_of(paper: Paper) -> Bounds {
-  :wide   => Bounds { left: 0.0, top: 0.0, right: 1200.0, bottom: 900.0 }
-  :square => Bounds { left: 0.0, top: 0.0, right: 900.0, bottom: 900.0 }
-  :tall   => Bounds { left: 0.0, top: 0.0, right: 900.0, bottom: 1200.0 }
 }
 
 fn expect_clear_writing(walked: Trip, paper: Paper) {
@@ -581,7 +537,7 @@ test "the taboo, and the admission that the calendar is invented, are there to b
   for class in ["warning", "month"] {
     [line] = layer(marks, class) else panic("it should be written once")
     expect stands_out(line) and line.matrix.d * 50.0 > 12.0
-    expect line.corners().all(it => 0.0 < it.x < 1200.0 and 0.0 < it.y < 160.0)
+    expect line.corners().all(it => heading_band.has(it))
   }
 }
 
