@@ -1,7 +1,7 @@
 #!/usr/bin/env node
 // Saves a poster from the built page, and plays the file in Chromium. At each moment that's tried,
-// it has to show the same marks as the page, in the same places. site/src/poster.tests holds saved
-// posters to the brief's rules with a player of its own, so this ties that to a real browser, and
+// it has to show the same marks as the page, in the same places. The tests in site/src hold saved
+// posters to the brief's rules with a player of their own, so this ties that to a real browser, and
 // to the page.
 import assert from "node:assert/strict";
 import { existsSync, readFileSync } from "node:fs";
