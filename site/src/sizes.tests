@@ -32,34 +32,33 @@ test "the words are so large that between them, the taboos use nine tenths of th
     or used.height() > 0.9 * F64(meadow.bottom - meadow.top)
 }
 
-// This is how the words were sized when he could still walk over the heading.
-fn former_scale(layout: Layout) -> F64 {
-  (across, down) = (F64(layout.width + 2250), F64(layout.height))
-  min(min(1130.0 / across, 500.0 / down), 445.0 / (down / 2.0 + 1550.0))
+// The words on wide paper are at least large enough to reach one of three spans, in the paper's
+// units: 847.5 across with some room for him, 375 down by themselves, or 667.5 down with that room.
+fn least_scale(layout: Layout) -> F64 {
+  (across, down) = (F64(layout.width), F64(layout.height))
+  min(847.5 / (across + 2250.0), min(375.0 / down, 667.5 / (down + 3100.0)))
 }
 
-fn expect_little_shrinking(typed: Str) {
+fn expect_least_size(typed: Str) {
   layout = typesetting.lay_out(lines_of(typed), Taboo {})
-  expect F64(framing.fit(layout, Paper.wide.meadow()).scale) / 10_000.0
-    >= 0.75 * former_scale(layout)
+  expect F64(framing.fit(layout, Paper.wide.meadow()).scale) / 10_000.0 >= least_scale(layout)
 }
 
-test "keeping clear of the writing shrinks the letters by a quarter at most" (seed: Int) {
-  expect_little_shrinking(random_text(seed))
+test "on wide paper, no message's letters are under their least size" (seed: Int) {
+  expect_least_size(random_text(seed))
 }
 
 // Brackets rise above their row, and a comma hangs below it. Each is tilted by its place.
-test "the rows that reach highest and lowest shrink by no more than that" {
+test "the rows that reach highest and lowest keep their least size too" {
   mark = each("(", ",", "(,", "Q", "W")
   for size in 1..=8 {
-    for rows in 1..=6 {
-      expect_little_shrinking("{mark.repeat(size)}\n".repeat(rows))
-    }
+    for rows in 1..=6 { expect_least_size("{mark.repeat(size)}\n".repeat(rows)) }
   }
 }
 
-test "the opening letters are at least three quarters of their former 111 units" {
-  expect unit_of(play(Trip(lines_of("BACK IN FIVE MINUTES"), Taboo {})).still()) >= 0.75 * 0.1106
+test "the opening letters are at least 83 of the paper's units high" {
+  marks = play(Trip(lines_of("BACK IN FIVE MINUTES"), Taboo {})).still()
+  expect 1000.0 * unit_of(marks) >= 83.0
 }
 
 test "on every paper, the writing is at its full size, and nothing is stretched or off the sheet" {
