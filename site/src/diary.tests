@@ -1,4 +1,4 @@
-import ./reading { number_after }
+import ./reading { nights_told, number_after }
 import ./samples { lines_of, random_lines }
 
 test "the letter E takes three days, and his host is adequate" {
@@ -42,11 +42,7 @@ test "the diary accounts for every night, and every moment until the last letter
 
 test "the days and nights that the captions tell of add up to the total" (seed: Int, taboo: Taboo) {
   walked = Trip(random_lines(seed), taboo)
-  told = entries(walked).map(it => it.caption()).sum(caption => {
-    days = number_after(" took ", caption.report) else 1
-    days - 1 + (number_after("He also spent ", caption.aside) else 0)
-  })
-
+  told = entries(walked).map(it => it.caption()).sum(it => nights_told(it.report, it.aside))
   expect told == walked.journey.nights()
   expect number_after(" took ", last_word(walked).report) == told + 1
 }

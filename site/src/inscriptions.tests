@@ -2,7 +2,7 @@ import ./alphabet
 import ./bounds { bounds_of }
 import ./pace { Pace }
 import ./player { Spot }
-import ./reading { number_after, numbers_in }
+import ./reading { nights_told, numbers_in }
 import ./remarks
 import ./samples { all_taboos, random_lines, walkable_characters }
 
@@ -93,8 +93,7 @@ test "the captions so far never tell of more nights than the total shows" (
   var told = 0
   for (time, caption) in captions_seen(walked) {
     if caption.report.starts_with("The message") { told = 0 }
-    told += (number_after(" took ", caption.report) else 1) - 1
-    told += number_after("He also spent ", caption.aside) else 0
+    told += nights_told(caption.report, caption.aside)
     [total] = labels_at(totals, time) else panic("there should be just one total")
     expect told <= (total.to_int() else panic("the total is a number"))
   }

@@ -46,6 +46,11 @@ pub fn number_after(words: Str, caption: Str) -> Int? {
   "no one two three four five six seven eight nine ten".words().list().find(word) else word.to_int()
 }
 
+// The nights that a caption tells of: one fewer than its days, and any that he spent on the road.
+pub fn nights_told(report: Str, aside: Str) -> Int {
+  (number_after(" took ", report) else 1) - 1 + (number_after("He also spent ", aside) else 0)
+}
+
 pub fn show_moment(tab: BrowserTab, time: Int) { tab.type("How far he has got", "{time}") }
 
 pub fn duration(tab: BrowserTab) -> Int {

@@ -1,6 +1,6 @@
 // These type rows, and read them back from the poster.
 import test_tabs { css, wait }
-import ./reading { journey_on, open_page, rows_on, written }
+import ./reading { journey_on, nights_told, open_page, rows_on, written }
 
 with test_tabs
 
@@ -16,13 +16,8 @@ test "Enter starts a row, and the poster, the typefaces and the diary all follow
 
   tab.click("west")
   expect rows_on(tab) == [12, 10] and written(tab, ".nights") == "37"
-  told = tab.texts(css(".diary .account")).sum(entry => {
-    (reading.number_after(" took ", entry) else 1)
-      - 1
-      + (reading.number_after("He also spent ", entry) else 0)
-  })
-
-  expect told == 37
+  (reports, asides) = (tab.texts(css(".diary .report")), tab.texts(css(".diary .account .hint")))
+  expect List.filled_by(reports.size, i => nights_told(reports[i], asides[i])).sum() == 37
 
   tab.type("Your words", "Gone to lunch. Back at 1:30")
   tab.click("Finish")
