@@ -34,7 +34,7 @@ pub fn Hand.write(self, text: Str, x: F64, y: F64, name: Literal? = none) -> Sha
   claim result is :group(it) and it.name == name and it.label == text and are_decoration(it.shapes)
 
   scale = @size * F64(path_unit) / F64(letter_height)
-  lines = @lines_of(text)
+  lines = @sentence_lines(text)
   left = x - @width_of(lines[0]) * @anchor.part
   outlines = List.filled_by(lines.size, row => {
     indent = F64(length_of(lines[0]) - length_of(lines[row])) * @anchor.part
@@ -56,10 +56,10 @@ pub fn Hand.width_of(self, text: Str) -> F64 { F64(length_of(text)) * @size / F6
 
 // How far the last line is below the first.
 pub fn Hand.drop_of(self, text: Str) -> F64 {
-  F64((@lines_of(text).size - 1) * line_height) * @size / F64(letter_height)
+  F64((@sentence_lines(text).size - 1) * line_height) * @size / F64(letter_height)
 }
 
-fn Hand.lines_of(self, text: Str) -> List<Text> {
+fn Hand.sentence_lines(self, text: Str) -> List<Text> {
   measure = @measure else return [text]
   var lines = List<Text>()
   for sentence in text.replace(". ", ".\n").split('\n') {
@@ -113,6 +113,6 @@ expect Hand { size: 10.0 }.width_of("T T") == 7.0 + 2.4 + 2.6 + 2.4 + 7.0
 
 test "a sentence that doesn't fit starts a new line" {
   hand = Hand { size: 10.0, measure: 60.0 }
-  expect hand.lines_of("Go. Go. Go on.") == ["Go. Go.", "Go on."]
+  expect hand.sentence_lines("Go. Go. Go on.") == ["Go. Go.", "Go on."]
   expect hand.drop_of("Go. Go. Go on.") == 15.0 and hand.drop_of("Go. Go.") == 0.0
 }

@@ -31,11 +31,11 @@ pub fn heading(taboo: Taboo) -> List<Shape> {
 pub fn captions(trip: Trip, paper: Paper) -> List<Shape> {
   claim are_decoration(result)
 
-  diary.commentary(trip).map(((span, caption)) => Shape.during(span, lines_of(caption, paper)))
+  diary.commentary(trip).map(((span, caption)) => Shape.during(span, write_caption(caption, paper)))
 }
 
 // A caption is centered in the room that's kept for the longest.
-fn lines_of(caption: Caption, paper: Paper) -> List<Shape> {
+fn write_caption(caption: Caption, paper: Paper) -> List<Shape> {
   (middle, measure) = (F64(paper.width) / 2.0, F64(paper.width - 40))
   (report, aside) = (Hand { ..report_hand, measure }, Hand { ..aside_hand, measure })
   (report_drop, aside_drop) = (report.drop_of(caption.report), aside.drop_of(caption.aside))

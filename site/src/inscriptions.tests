@@ -23,7 +23,7 @@ fn corners_needed(text: Str) -> Int {
 // Its report is below the journey, its aside below that, and both are above the total.
 fn expect_whole(caption: Caption, paper: Paper) {
   [report, aside] =
-    lines_of(caption, paper).map(it => corners_of(it)) else panic("it has two parts")
+    write_caption(caption, paper).map(it => corners_of(it)) else panic("it has two parts")
   expect report.size == corners_needed(caption.report)
     and aside.size == corners_needed(caption.aside)
   expect (report + aside).all(it => 18.0 < it.x < F64(paper.width) - 18.0)

@@ -27,7 +27,8 @@ fn total_in(marks: [Mark]) -> Int {
   numbers = numbers_in(figure.outline)
   var total = 0, at = 0
   while at < numbers.size {
-    digit = digit_corners.find_where(it => traces(numbers[at..], it)) else panic("it isn't a digit")
+    digit = digit_corners.find_where(it => begins_with_shape(numbers[at..], it))
+      else panic("it isn't a digit")
     total = total * 10 + digit
     at += 2 * digit_corners[digit].size
   }
@@ -38,7 +39,8 @@ fn total_in(marks: [Mark]) -> Int {
 const digit_corners: List<List<Point>> =
   "0123456789".chars.list().map(it => glyph_of(it).runs.flat_map(run => run.corners))
 
-fn traces(numbers: [F64], corners: [Point]) -> Bool {
+// Whether an outline's first numbers take the same steps as these corners do.
+fn begins_with_shape(numbers: [F64], corners: [Point]) -> Bool {
   if numbers.size < 2 * corners.size { return false }
   for i, corner in corners {
     drawn = Spot { x: numbers[2 * i] - numbers[0], y: numbers[2 * i + 1] - numbers[1] }
