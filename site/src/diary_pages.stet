@@ -27,7 +27,7 @@ view DiaryPage(entry: Entry) {
   <button class="plain leaf" on.click={walk_again()}>
     <Specimen legs={studio.trip.legs_of(entry.index)}/>
     <span class="account">
-      <span class="date">{calendar.date(studio.taboo.direction, entry.day)}</span>
+      <span class="date">{calendar.date(studio.chosen.taboo.direction, entry.day)}</span>
       <span class="report">{@caption.report}</span>
       <span class="hint">{@caption.aside}</span>
     </span>

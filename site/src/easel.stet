@@ -21,13 +21,13 @@ view Poster() {
   live nights = studio.trip.journey.nights().with_noun("night", "nights")
   live description =
     "“{studio.message.text()}”, walked in crayon by a courtier who spends {@nights} "
-      + "in cottages to avoid going {studio.taboo.direction.name}"
+      + "in cottages to avoid going {studio.chosen.taboo.direction.name}"
 
   <svg
     id="poster"
     class="poster"
-    viewBox="0 0 {studio.paper.width} {studio.paper.height}"
-    style.--shape="{studio.paper.width} / {studio.paper.height}"
+    viewBox="0 0 {studio.chosen.paper.width} {studio.chosen.paper.height}"
+    style.--shape="{studio.chosen.paper.width} / {studio.chosen.paper.height}"
     role="img"
     aria-label={@description}
   >

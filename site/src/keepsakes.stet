@@ -41,7 +41,7 @@ action copy_link() {
 
 fn save_poster() {
   title = studio.message.text()
-  contents = svg_file.write(title, studio.picture, studio.paper, studio.end)
+  contents = svg_file.write(title, studio.picture, studio.chosen.paper, studio.end)
   Files.download(File([contents], name_for(title) + ".svg", type: "image/svg+xml"))
 }
 
@@ -50,7 +50,7 @@ action save_picture() {
 
   // The words may change while the browser is working.
   name = name_for(studio.message.text()) + ".png"
-  if await png_file.write(studio.picture, studio.paper, studio.end) is some(contents) {
+  if await png_file.write(studio.picture, studio.chosen.paper, studio.end) is some(contents) {
     Files.download(File([contents], name, type: "image/png"))
   } else {
     toasts.show("This browser couldn’t make the picture, so nothing was saved.", kind: :error)

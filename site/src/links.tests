@@ -1,5 +1,8 @@
 import test_tabs { BrowserTab, css, wait }
+import ./pace { Pace }
+import ./paper { Paper }
 import ./reading { duration, open_page, rows_on, written }
+import ./taboo { Breadth, Direction }
 
 with test_tabs
 

@@ -10,7 +10,7 @@ pub view PacePicker() {
         <input
           type="radio"
           name="pace"
-          checked={pace == studio.pace}
+          checked={pace == studio.chosen.pace}
           on.change={studio.change_pace(pace)}
         />
         {pace.title}

@@ -11,7 +11,7 @@ pub view PaperPicker() {
           <input
             type="radio"
             name="paper"
-            checked={paper == studio.paper}
+            checked={paper == studio.chosen.paper}
             on.change={studio.change_paper(paper)}
           />
           <span class="sheet" style.aspect-ratio="{paper.width} / {paper.height}"></span>

@@ -1,5 +1,5 @@
-// Messages, taboos, trips and moments for the tests to try. Generated text is mostly short, and much
-// of it can't be walked, so these are made from the characters that he knows.
+// Messages, taboos, trips and moments for the tests to try. Generated text is mostly short, and
+// much of it can't be walked, so these are made from the characters that he knows.
 import random
 import ./line_breaks
 import ./message { Message }

@@ -1,4 +1,5 @@
 // The page's state: what he's been asked to write, and how far he has got.
+import ./choices { Choices }
 import ./diary
 import ./line_breaks
 import ./links
@@ -10,19 +11,16 @@ import ./scene
 import ./taboo { Taboo }
 import ./trip { Trip }
 
-pub var typed = links.linked_words()
-pub var taboo = links.linked_taboo()
-pub var paper = links.linked_paper()
-pub var pace = links.linked_pace()
+pub var chosen = links.linked_choices()
 
 // How long he has been on his way, in milliseconds. It may be past the journey's end.
 var elapsed = if prefers_stillness() { scene.forever } else { 0 }
 var is_paused = false
 
-pub live message = Message(@typed)
-pub live lines = line_breaks.lines_for(@message.rows, @paper)
-pub live trip = Trip(@lines, @taboo, pace: @pace)
-pub live picture = poster.compose(@trip, @paper)
+pub live message = Message(@chosen.words)
+pub live lines = line_breaks.lines_for(@message.rows, @chosen.paper)
+pub live trip = Trip(@lines, @chosen.taboo, pace: @chosen.pace)
+pub live picture = poster.compose(@trip, @chosen.paper)
 pub live entries = diary.entries(@trip)
 pub live end = @trip.end()
 pub live now = min(@elapsed, @end)
@@ -32,28 +30,28 @@ pub live is_walking = not (@is_paused or @is_finished)
 fn prefers_stillness() -> Bool { Window.matches_media("(prefers-reduced-motion: reduce)") }
 
 pub fn write(text: Str) {
-  @typed = text
+  @chosen.words = text
   remember()
   if prefers_stillness() { finish() } else { set_out() }
 }
 
 // This shows the finished poster, so that one taboo's letters can be compared with another's.
-pub fn observe(chosen: Taboo) {
-  @taboo = chosen
+pub fn change_taboo(taboo: Taboo) {
+  @chosen.taboo = taboo
   remember()
   finish()
 }
 
-pub fn change_paper(chosen: Paper) {
-  @paper = chosen
+pub fn change_paper(paper: Paper) {
+  @chosen.paper = paper
   remember()
   finish()
 }
 
 // He stays where he is, and goes on as he was.
-pub fn change_pace(chosen: Pace) {
-  @elapsed = @trip.matching_moment(@now, Trip(@lines, @taboo, pace: chosen))
-  @pace = chosen
+pub fn change_pace(pace: Pace) {
+  @elapsed = @trip.matching_moment(@now, Trip(@lines, @chosen.taboo, pace: pace))
+  @chosen.pace = pace
   remember()
 }
 
@@ -70,13 +68,13 @@ pub fn pause_at(time: Int) {
 pub fn finish() { @elapsed = scene.forever }
 
 fn remember() {
-  links.keep_draft(@typed, @taboo, @paper, @pace)
+  links.keep_draft(@chosen)
   update_address_soon()
 }
 
 pub fn update_address() {
-  links.put_in_address(@message.text(between_rows: "\n"), @taboo, @paper, @pace)
-  links.keep_draft(@typed, @taboo, @paper, @pace)
+  links.put_in_address(Choices { ..@chosen, words: @message.text(between_rows: "\n") })
+  links.keep_draft(@chosen)
 }
 
 // Browsers limit how often an address may change, so this waits for a gap in the typing.

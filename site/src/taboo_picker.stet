@@ -6,14 +6,14 @@ import ./studio
 import ./taboo { Breadth, Direction, Taboo }
 
 pub view DirectionPicker() {
-  live chosen = studio.taboo.direction
+  live chosen = studio.chosen.taboo.direction
 
   <fieldset>
     <legend>"Today’s unlucky direction"</legend>
     <div class="divination">
       <div class="dial">
         <svg viewBox="-80 -80 160 160" aria-hidden="true">
-          <Shapes shapes={compass.draw(studio.taboo)}/>
+          <Shapes shapes={compass.draw(studio.chosen.taboo)}/>
           <circle r="48" fill="url(#tooth)"/>
         </svg>
         for direction in Direction.all {
@@ -23,7 +23,7 @@ pub view DirectionPicker() {
               name="direction"
               aria-label={direction.name}
               checked={direction == @chosen}
-              on.change={studio.observe(Taboo { ..studio.taboo, direction })}
+              on.change={studio.change_taboo(Taboo { ..studio.chosen.taboo, direction })}
             />
             <span aria-hidden="true">{direction.initials}</span>
           </label>
@@ -38,7 +38,7 @@ pub view DirectionPicker() {
 }
 
 pub view BreadthPicker() {
-  live chosen = studio.taboo.breadth
+  live chosen = studio.chosen.taboo.breadth
   live description = "{@chosen.name}, {@chosen.degrees}°"
 
   <div class="breadth">
@@ -51,7 +51,7 @@ pub view BreadthPicker() {
       max={Breadth.all.size - 1}
       aria-valuetext={@description}
       value={Int(@chosen)}
-      on.input={studio.observe(Taboo { ..studio.taboo, breadth: Breadth.all[value] })}
+      on.input={studio.change_taboo(Taboo { ..studio.chosen.taboo, breadth: Breadth.all[value] })}
     />
   </div>
 }

@@ -13,7 +13,9 @@ pub view Typefaces() {
       "How your words begin in each month, and the nights that all of them would take."
     </p>
     <div class="cards">
-      for direction in Direction.all { <Typeface taboo={Taboo { ..studio.taboo, direction }}/> }
+      for direction in Direction.all {
+        <Typeface taboo={Taboo { ..studio.chosen.taboo, direction }}/>
+      }
     </div>
   </section>
 }
@@ -23,11 +25,11 @@ view Typeface(taboo: Taboo) {
   live sample_size = min(sample_letters, studio.message.rows.first()?.first()?.size else 0)
 
   fn choose() {
-    studio.observe(taboo)
+    studio.change_taboo(taboo)
     Window.scroll_into_view("poster")
   }
 
-  <button class="plain leaf" aria-pressed={taboo == studio.taboo} on.click={choose()}>
+  <button class="plain leaf" aria-pressed={taboo == studio.chosen.taboo} on.click={choose()}>
     <Specimen legs={@walked.timetable.filter(it => it.leg.stroke.letter < @sample_size)}/>
     <span class="face-name">
       <b>"Sans {taboo.direction.title()}"</b>

@@ -12,7 +12,7 @@ pub view WordsField() {
       autocomplete="off"
       autocapitalize="characters"
       spellcheck="false"
-      value={studio.typed}
+      value={studio.chosen.words}
       on.input={studio.write(value)}
     ></textarea>
     <p id="words-advice" class="hint" role="status">{advice(studio.message)}</p>
