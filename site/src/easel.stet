@@ -5,9 +5,10 @@ import ./diary
 import ./pace_picker { PacePicker }
 import ./stage { Shapes }
 import ./studio
+import ./timetable
 
-// An arrow key moves him by this many milliseconds, which is half of the shortest night.
-const arrow_step = 200
+// An arrow key moves him by this many milliseconds, so that it can't skip a night.
+const arrow_step = timetable.shortest_night / 2
 
 pub view Easel() {
   <div class="easel">

@@ -73,12 +73,7 @@ pub fn schedule(journey: Journey) -> List<TimedLeg> {
   claim is_in_order(result)
 
   night_time = night_time_for(journey.nights())
-  speeds = letter_speeds(journey.legs, night_time, least_letter_time)
-
-  // The last letter's caption doesn't wait for him to step aside, so he may have to go slower
-  // still.
-  last_wax = journey.legs.find_last_where(it => it.stroke.is_drawn) else -1
-  limits = letter_speeds(journey.legs[..last_wax + 1], night_time, Pace.stately.reading_time)
+  speeds = letter_speeds(journey.legs, night_time)
 
   var timed = List<TimedLeg>(), now = opening
   for leg in journey.legs {
@@ -86,8 +81,7 @@ pub fn schedule(journey: Journey) -> List<TimedLeg> {
     invariant if timed.last() is some(last) { last.night.until == now }
 
     speed = speeds.get(leg.stroke.letter) else panic("every letter has a speed")
-    limit = limits.get(leg.stroke.letter) else panic("a letter has some wax")
-    arrival = now + 1 + leg.from.distance_to(leg.to) * 1000 / min(speed, limit)
+    arrival = now + 1 + leg.from.distance_to(leg.to) * 1000 / speed
     morning = arrival + if leg.ends_at_house { night_time } else { 0 }
     timed.push(TimedLeg {
       leg,
@@ -104,20 +98,28 @@ pub fn schedule(journey: Journey) -> List<TimedLeg> {
 // Nights pass more quickly when there are many.
 fn night_time_for(nights: Size) -> Int { (25_000 / max(1, nights)).clamp(shortest_night, 1200) }
 
-fn letter_speeds(legs: [Leg], night_time: Int, least_time: Int) -> Map<Int, Int> {
+// How fast he may walk each letter.
+fn letter_speeds(legs: [Leg], night_time: Int) -> Map<Int, Int> {
   claim every _, speed in result { speed > 0 }
 
-  var distances = Map<Int, Int>(), nights = Map<Int, Int>()
-  for leg in legs {
-    distances.get_or_insert(leg.stroke.letter, 0) += leg.from.distance_to(leg.to)
-    if leg.ends_at_house { nights.get_or_insert(leg.stroke.letter, 0) += 1 }
-  }
-
   var speeds = Map<Int, Int>()
-  for letter, distance in distances {
-    time_to_fill = max(1, least_time - (nights.get(letter) else 0) * night_time)
-    speeds[letter] = (distance * 1000 / time_to_fill).clamp(1, units_a_second)
+  for its_legs in legs.chunks_by(leg => leg.stroke.letter) {
+    // The last letter's caption doesn't wait for him to step aside, so its wax has to fill the
+    // reading time without that.
+    last_wax =
+      its_legs.find_last_where(leg => leg.stroke.is_drawn) else panic("a letter has some wax")
+    speeds[its_legs[0].stroke.letter] = min(
+      speed_to_fill(least_letter_time, its_legs, night_time),
+      speed_to_fill(Pace.stately.reading_time, its_legs[..=last_wax], night_time),
+    )
   }
 
   speeds
+}
+
+// The fastest that he can walk these legs, if they and their nights are to take this long.
+fn speed_to_fill(time: Int, legs: [Leg], night_time: Int) -> Int {
+  distance = legs.sum(leg => leg.from.distance_to(leg.to))
+  time_on_foot = max(1, time - legs.count(leg => leg.ends_at_house) * night_time)
+  (distance * 1000 / time_on_foot).clamp(1, units_a_second)
 }
