@@ -4,6 +4,7 @@ import ./scene
 import ./taboo { Taboo }
 import ./timetable { Span, TimedLeg, nights_by }
 import ./trip { Trip }
+import ./wording { counted }
 
 // `nights` are spent between the letter's first wax and its last. `road_nights` are spent getting
 // to it, or stepping aside at the very end. `day` is the one on which he first puts the crayon
@@ -142,13 +143,4 @@ fn subject_for(letter: Char) -> Text {
     '\'' => "The apostrophe"
     else => "The {letter} sign"
   }
-}
-
-const small_numbers = [
-  "no", "one", "two", "three", "four", "five", "six", "seven", "eight", "nine", "ten",
-]
-
-fn counted(count: Int, noun: Str) -> Text {
-  number: Text = small_numbers.get(count) else "{count}"
-  if count == 1 { "{number} {noun}" } else { "{number} {noun}s" }
 }

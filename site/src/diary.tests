@@ -46,5 +46,3 @@ test "the days and nights that the captions tell of add up to the total" (seed: 
   expect told == walked.journey.nights()
   expect number_after(" took ", last_word(walked).report) == told + 1
 }
-
-expect [1, 3, 11].map(count => counted(count, "day")) == ["one day", "three days", "11 days"]

@@ -1,4 +1,5 @@
-// Decides which words go on each line of the poster. A journey depends on nothing else but a taboo.
+// Decides which words go on each line of the poster. That goes by the typed rows and the paper, and
+// never by the taboo or the pace.
 import ./alphabet { letter_height }
 import ./framing
 import ./paper { Paper }
@@ -11,8 +12,12 @@ const longest_word = 16
 // A typed row that has more characters than this continues below.
 const longest_row = 20
 
-// On wide paper, he picks the lines that would be largest in a space that's this many times as wide
-// as it's high. Old links depend on that for their journeys.
+// On wide paper, he tries each whole measure for a line between these, in letters' heights. A link
+// doesn't hold the breaks, so a change to these or to `ideal_shape` would change its journey.
+const widest_measure = 27
+const narrowest_measure = 4
+
+// He picks the lines that fit the smallest box that's this many times as wide as it's high.
 const ideal_shape = 2
 
 // He keeps to the rows that were typed, unless there's only one.
@@ -26,7 +31,11 @@ pub fn lines_for(rows: [List<Text>], paper: Paper) -> List<Text> {
 
 fn wide_lines(words: [Text]) -> List<Text> {
   // The widest measure comes first, so that a tie goes to the fullest first line.
-  choices = List.filled_by(24, i => wrap(words, line => width_of(line) <= (27 - i) * letter_height))
+  var choices = List<List<Text>>()
+  for measure in reverse narrowest_measure..=widest_measure {
+    choices.push(wrap(words, line => width_of(line) <= measure * letter_height))
+  }
+
   choices.min_by(lines => max(widest(lines), ideal_shape * height_of(lines)))
     else panic("there are measures to choose from")
 }

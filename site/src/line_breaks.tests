@@ -1,7 +1,7 @@
 import ./message { Message }
 import ./samples { lines_of, random_text }
 
-test "words are broken into the lines that let them be largest" {
+test "on wide paper, words are broken to fit the smallest box that is twice as wide as it is high" {
   expect wide_lines(["BACK", "IN", "FIVE", "MINUTES"]) == ["BACK IN", "FIVE", "MINUTES"]
   expect wide_lines(["I", "DO"]) == ["I DO"]
   expect wide_lines(["W".repeat(20)]) == ["W".repeat(16), "WWWW"]
