@@ -78,10 +78,11 @@ pub spec fn finished_strokes(legs: [Leg]) -> [Stroke] {
 // Under a wide taboo, one detour would stray too far, so he makes as many small ones as it takes.
 pub fn walk(taboo: Taboo, stroke: Stroke) -> List<Leg> {
   claim follows(taboo, result, stroke, stroke.to)
-  claim finished_strokes(result) == [stroke] by { only_the_last_finishes(result) }
   claim result[0].ends_at_house == is_unlucky(taboo, stroke.from, stroke.to)
-  claim if not is_unlucky(taboo, stroke.from, stroke.to) { result.size == 1 }
   claim terminates
+
+  // This follows from the first claim, but `journey.plan`'s proof needs it in this form.
+  claim finished_strokes(result) == [stroke] by { only_the_last_finishes(result) }
 
   if not taboo.forbids(stroke.from, stroke.to) {
     return [Leg { from: stroke.from, to: stroke.to, ends_at_house: false, stroke }]

@@ -80,7 +80,14 @@ pub fn nights_total(trip: Trip, paper: Paper) -> List<Shape> {
       past_ones_come_first(dusks, now)
     }
 
-    shapes.push(:during(span, [figure.write("{nights}", x, y, name: "nights")]))
+    total = Shape.during(span, [figure.write("{nights}", x, y, name: "nights")])
+
+    // Without this step, the invariant takes a long search.
+    prove every now in 0..scene.forever {
+      holds([total], trip, now, houses: 0, totals: if span.has(now) { 1 } else { 0 })
+    }
+
+    shapes.push(total)
   }
 
   shapes

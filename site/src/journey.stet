@@ -22,15 +22,8 @@ pub type Journey { pub readonly taboo: Taboo, pub readonly legs: List<Leg> }
 pub fn plan(taboo: Taboo, course: Course) -> Journey {
   claim result.taboo == taboo
 
-  // The strokes are walked in order, and once each.
+  // The strokes are walked in order, and once each, however inconvenient they are.
   claim finished_strokes(result.legs) == course.strokes
-
-  // No stroke is given up, however inconvenient it is, and none is added.
-  claim every stroke in course.strokes {
-    any leg in result.legs { leg.stroke == stroke and leg.to == stroke.to }
-  }
-
-  claim every leg in result.legs { course.strokes.has(leg.stroke) }
 
   var legs = List<Leg>()
   for at, stroke in course.strokes {

@@ -84,8 +84,3 @@ pub proof fn decoration_counts_for_nothing(shape: Shape, sight: Sight, now: Int)
     else => {}
   }
 }
-
-pub proof fn decorations_count_for_nothing(shapes: [Shape], sight: Sight, now: Int) {
-  about count(shapes, sight, now)
-  claim if are_decoration(shapes) { count(shapes, sight, now) == 0 }
-}

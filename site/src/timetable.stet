@@ -20,7 +20,9 @@ pub fn Span.carry(self, time: Int, other: Span) -> Int {
 // The night is empty unless the leg ends at a house.
 pub data TimedLeg { leg: Leg, walk: Span, night: Span }
 
-// He does one thing at a time, with no gaps. Each walk takes some time, and so does each night.
+// He does one thing at a time, with no gaps. Each walk takes some time, and so does each night. The
+// last part follows from the first two, but the proofs of `Trip.dusks` and `Trip.matching_moment`
+// need it.
 pub spec fn is_in_order(timetable: [TimedLeg]) -> Bool {
   (every it in timetable { is_well_timed(it) })
     and (every i in 1..timetable.size { timetable[i].walk.from == timetable[i - 1].night.until })

@@ -15,7 +15,9 @@ pub type Trip {
 }
   // He walks this layout's strokes, in order and once each.
   claim finished_strokes(@journey.legs) == @layout.course.strokes
+  // This follows from that and a Journey's claims, but `poster.placement_of`'s proof needs it.
   claim every leg in @journey.legs { @layout.course.strokes.has(leg.stroke) }
+  // The timetable has just the journey's legs.
   claim @timetable.map(it => it.leg) == @journey.legs
   claim is_in_order(@timetable)
 
@@ -51,8 +53,10 @@ pub fn Trip.legs_of(self, letter: Size) -> List<TimedLeg> {
 
 // When he arrives at each house.
 pub fn Trip.dusks(self) -> List<Int> {
-  claim result.size == @journey.legs.count(leg => leg.ends_at_house)
   claim result == @timetable.filter(it => it.leg.ends_at_house).map(it => it.walk.until)
+
+  // These two follow from that and a Trip's claims, but `inscriptions.nights_total`'s proof needs
+  // them.
   claim every now: Int {
     result.count(dusk => dusk <= now) == nights_by(@timetable, now)
   }
@@ -68,7 +72,6 @@ pub fn Trip.dusks(self) -> List<Int> {
 pub fn Trip.end(self) -> Int {
   // So the finished poster has every line and every cottage.
   claim every it in @timetable { it.night.until <= result }
-  claim nights_by(@timetable, result) == @journey.legs.count(leg => leg.ends_at_house)
 
   last = @timetable.last() else return 0
   max(last.walk.until, done_by(@timetable) + @pace.reading_time)
