@@ -9,6 +9,7 @@ import ./lodgings
 import ./paper { Paper }
 import ./scene { Shape, placed }
 import ./scenery
+import ./taboo { is_unlucky }
 import ./tally { are_decoration, holds, is_decoration }
 import ./timetable { nights_by }
 import ./trail
@@ -61,6 +62,9 @@ fn placement_of(trip: Trip, paper: Paper) -> Placement {
 // The journey's layers, from back to front.
 fn ground(trip: Trip) -> List<Shape> {
   claim has_only_houses(result, trip)
+
+  // Without this step, showing that no mark is unlucky takes a long search.
+  prove every it in trip.timetable { not is_unlucky(trip.journey.taboo, it.leg.from, it.leg.to) }
 
   var shapes: List<Shape> = [
     trail.pencil_guide(trip.layout.course),
